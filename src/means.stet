@@ -1,0 +1,55 @@
+// The mean of a set of cells, each weighted by the cosine of its latitude.
+import ./angles { Latitude }
+
+// The cosine is zero at a pole, so a region with data nowhere else would have a mean of 0/0. This
+// weight gives it those cells' plain mean, and is too small to show beside any other latitude's.
+const pole_weight = 1e-30
+
+pub type Weight = F64 where it > 0.0
+
+pub fn weight_at(latitude: Latitude) -> Weight {
+  // Every latitude has a weight, and so by its type none is negative.
+  claim never panics
+
+  // This is the cosine of the latitude, in a form that stays accurate near the poles.
+  from_pole = 90_000_000 - latitude.units.abs()
+  cosine = (F64(from_pole) / 1e6).to_radians().sin()
+  if cosine > pole_weight { cosine } else { pole_weight }
+}
+
+// NaN and the infinities aren't measurements either, and one of them would spoil a whole mean.
+fn is_missing(value: F32, fill_value: F32) -> Bool { value == fill_value or not value.is_finite() }
+
+pub type Sum { weighted: F64 = 0.0, total_weight: F64 = 0.0, pub readonly cells: Size = 0 }
+  // The mean never divides by zero.
+  claim if @cells == 0 { @total_weight == 0.0 } else { @total_weight > 0.0 }
+
+pub fn Sum.new() -> Sum {
+  claim result.cells == 0 and result.weighted == 0.0
+
+  Sum {}
+}
+
+pub fn Sum.add(edit self, value: F32, fill_value: F32, weight: Weight) {
+  // A missing cell changes nothing.
+  claim if value == fill_value or not value.is_finite() { identical(self, old self) }
+
+  // Any other is counted once, with the same weight above and below the line.
+  claim if value != fill_value and value.is_finite() {
+    @cells == old @cells + 1
+      and identical(@weighted, old @weighted + weight * F64(value))
+      and identical(@total_weight, old @total_weight + weight)
+  }
+
+  if is_missing(value, fill_value) { return }
+  @weighted += weight * F64(value)
+  @total_weight += weight
+  @cells += 1
+}
+
+pub fn Sum.mean(self) -> F64? {
+  claim (result is none) == (@cells == 0)
+  claim if result is some(mean) { identical(mean, @weighted / @total_weight) }
+
+  if @cells == 0 { none } else { @weighted / @total_weight }
+}
