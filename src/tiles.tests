@@ -1,0 +1,30 @@
+pub fn encode_cells(cells: [F32]) -> List<u8> {
+  var bytes = List<u8>()
+  for cell in cells { bytes.put_le32(cell.bits()) }
+  bytes
+}
+
+fn sample() -> Tile { Tile { latitudes: [60, 0], longitudes: [0, 120, 240] } }
+
+fn region(text: Str) -> Region { Region.read(text) else panic("that's a region") }
+
+fn sum_in(box: Str) -> Sum {
+  bytes = encode_cells([40.0, 1000.0, -1.0, 4.0, 2000.0, 16.0])
+  var sum = Sum.new()
+  sample().add_cells(region(box), -1.0, edit sum, range => copy bytes[range.start..range.end])
+  sum
+}
+
+test "a tile overlaps a region only if it has a cell there" {
+  expect sample().overlaps(region("a=60,70,-120,-110"))
+  expect not sample().overlaps(region("a=1,59,0,360"))
+  expect not sample().overlaps(region("a=-90,90,1,119"))
+}
+
+test "only the region's cells are added, each at its row's weight" {
+  sum = sum_in("a=0,60,-120,0")
+  expect sum.cells == 3
+  expect sum.mean() is some(mean) and (mean - (0.5 * 40.0 + 4.0 + 16.0) / 2.5).abs() < 1e-12
+  expect sum_in("a=0,0,120,120").mean() == 2000.0
+  expect sum_in("a=60,60,240,240").mean() is none
+}
