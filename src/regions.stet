@@ -1,5 +1,5 @@
 // A named box of latitudes and longitudes, written NAME=SOUTH,NORTH,WEST,EAST.
-import ./angles { Degrees, Latitude, Longitude }
+import ./angles { Degrees, Latitude, Longitude, eastward, full_turn }
 
 // The box runs eastward from `west` to `east`, so it may cross any meridian.
 pub data Region { name: Text, south: Latitude, north: Latitude, west: Longitude, east: Longitude }
@@ -22,13 +22,6 @@ pub Region is FromText {
     if name.is_empty() or south > north { return none }
     Region { name, south, north, west, east }
   }
-}
-
-const full_turn: Degrees = 360
-
-// How far east one has to go to get from one longitude to another, in less than a full turn.
-fn eastward(from: Longitude, to: Longitude) -> Degrees {
-  Degrees.units((to.units - from.units).floor_mod(full_turn.units))
 }
 
 pub fn Region.has_latitude(self, latitude: Latitude) -> Bool { @south <= latitude <= @north }

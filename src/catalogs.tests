@@ -1,0 +1,53 @@
+// Three rows and three columns, in tiles of up to two of each: 16, 8, 8 and 4 bytes.
+fn sample() -> Text {
+  index = """
+    \{
+      "latitudes": [90, 0.30000000000000004, -90], "longitudes": [0, 120, 240],
+      "tile_rows": 2, "tile_columns": 2, "block_size": 10, "fill_value": 9.96921e36,
+      "months": \{"2020-01": [[HASH, HASH], [HASH], [HASH], [HASH]]\}
+    \}
+    """
+  index.replace("HASH", json.quote("a".repeat(64)))
+}
+
+test "the grid is cut into tiles, across and then down" {
+  catalog = parse(sample())
+  expect catalog.tiles == [
+    Tile { latitudes: [90, 0.3], longitudes: [0, 120] },
+    Tile { latitudes: [90, 0.3], longitudes: [240] },
+    Tile { latitudes: [-90], longitudes: [0, 120] },
+    Tile { latitudes: [-90], longitudes: [240] },
+  ]
+  expect catalog.months.get(YearMonth { year: 2020, month: 1 }) is some(listed)
+    and listed.map(each_tile => each_tile.size) == [16, 8, 8, 4]
+}
+
+test "the fill value matches the cells' bits, with however many digits it's written" {
+  catalog = parse(sample().replace("9.96921e36", each("9.96921e36", "9.969209968386869e+36")))
+  expect catalog.fill_value.bits() == 0x7cf0_0000
+}
+
+test "an index that doesn't add up is refused" {
+  (right, wrong, reason) = each(
+    ("[90,", "[90.5,", "latitudes"),
+    ("[90,", "[1e300,", "latitudes"),
+    ("[90,", "[-90,", "latitudes"),
+    ("[0, 120, 240]", "[]", "longitudes"),
+    ("240]", "360]", "longitudes"),
+    ("240]", "361]", "longitudes"),
+    (`"tile_rows": 2`, `"tile_rows": 0`, "tile_rows"),
+    (`"tile_rows": 2`, `"tile_rows": 3`, "2020-01 should list 2 tiles"),
+    (`"block_size": 10`, `"block_size": 16`, "tile 0 of 2020-01"),
+    (`"months": {`, `"months": {}, "other": {`, "no months"),
+    ("fill_value", "fill", "fill_value"),
+    ("9.96921e36", "1e39", "fill_value"),
+    ("2020-01", "2020-13", "months"),
+    ("aaaa", "aaaz", "SHA-256"),
+  )
+  _ = parse(sample().replace(right, wrong)) catch e {
+    expect e.reason.contains(reason)
+    return
+  }
+
+  expect false
+}
