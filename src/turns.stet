@@ -1,0 +1,77 @@
+// Makes requests wait their turn, and keeps a history of them on disk. The archive's limit is for
+// each user, so it has to hold across runs, even ones that overlap or are killed.
+import io
+import json
+import tasks
+import ./pace { History, Limit, Pace }
+
+// A request that's still unanswered after this long has been given up.
+pub const longest_request = 5m
+
+// Shorter waits aren't worth a message.
+const noticeable_wait = 5s
+
+pub unique type Turns { file: Path, limit: Limit, pace: Pace, history: History, lock: io.Lock }
+
+pub data DamagedHistory { file: Text, reason: Text }
+pub data Interrupted {}
+
+// Takes a lock, and says so if it has to wait for it.
+pub fn lock(path: Path) -> io.Lock {
+  io.lock(path, wait: 0s) catch io.Error { reason: :busy, .. } {
+    Log.line("tilefetch: waiting for another run to finish")
+    io.lock(path)
+  }
+}
+
+fn read_history(file: Path) -> History {
+  saved = io.read(file) catch io.Error { reason: :missing, .. } { return History {} }
+  json.decode_saved<History>(saved) catch e {
+    fail DamagedHistory { file: "{file}", reason: "{e}" }
+  }
+}
+
+// No other run can call this host until the result is dropped.
+pub fn Turns.open(folder: Path, host: Str, limit: Limit) -> Turns {
+  io.make_folders(folder)
+  held = lock("{folder}/{host}.lock")
+  file: Path = "{folder}/{host}.json"
+  history = read_history(file)
+  resumed = Pace.resume(limit, history, Clock.now(), Clock.monotonic())
+  Turns { file, limit, pace: resumed, history, lock: held }
+}
+
+// Returns once a request may be sent. Call `finish` when it has been answered or given up.
+pub fn Turns.begin(edit self) {
+  claim before io.save { last Pace.delay returned none }
+  claim if succeeds { io.save returned _ }
+
+  while @pace.delay(Clock.monotonic()) is some(delay) {
+    if delay >= noticeable_wait {
+      Log.line("tilefetch: waiting {delay.round_up(1s)} until the archive allows another request")
+    }
+
+    if tasks.sleep(delay) is not :woke { fail Interrupted {} }
+  }
+
+  // The request is saved before it's sent, in case this run is killed. The next run then can't know
+  // when it arrived, so it's given the latest date possible.
+  date = Clock.now()
+  expired = date - @limit.counted_for()
+  @history = History { requests: @history.requests.filter(made => made > expired) }
+  io.save(@file, json.encode(History { requests: @history.requests + [date + longest_request] }))
+}
+
+// The archive counts a request when it arrives. Counting it only now, when it has certainly done
+// so, means that no delay in the network can bunch requests together.
+pub fn Turns.finish(edit self, pause: Duration?) {
+  (date, now) = (Clock.now(), Clock.monotonic())
+  @pace.count_request(now)
+  @history.requests.push(date)
+  if pause is some(length) {
+    @pace.pause_until(now + length)
+    @history.paused_until = date + length
+  }
+
+  io.save(@file, json.encode(@history))
+}

@@ -1,0 +1,60 @@
+import system { FakeDisk }
+
+with Fs, Disk, FileInfo, FileControl = FakeDisk.new()
+
+fn open_turns(host: Str = "archive") -> Turns {
+  Turns.open("state", host, Limit { requests: 1, per: 1m })
+}
+
+// Starts a new run, and returns how many seconds it waits for its first turn.
+fn first_wait(host: Str = "archive") -> Int {
+  start = Clock.monotonic()
+  var turns = open_turns(host)
+  turns.begin()
+  (Clock.monotonic() - start).round_up(10ms).seconds()
+}
+
+fn make_request(takes: Duration, pause: Duration? = none) {
+  var turns = open_turns()
+  turns.begin()
+  _ = tasks.sleep(takes)
+  turns.finish(pause)
+}
+
+test "a request counts from when it was answered, in the next run too" {
+  make_request(takes: 20s)
+  expect first_wait() == 61
+}
+
+test "a request that a killed run left unanswered still counts" {
+  expect first_wait() == 0
+  _ = tasks.sleep(20s)
+  expect first_wait() == 61
+  _ = tasks.sleep(10m)
+  expect first_wait() == 0
+}
+
+test "a pause outlasts the run that was told of it, and doesn't hold up another host" {
+  start = Clock.monotonic()
+  make_request(takes: 0s, pause: 48h)
+  expect first_wait("other") == 0
+  _ = first_wait()
+  expect (Clock.monotonic() - start).seconds() == 48 * 3600
+}
+
+test "the history keeps only the requests that still count" {
+  for _ in 0..5 { make_request(takes: 1s) }
+  expect read_history("state/archive.json").requests.size == 1
+}
+
+test "a damaged history isn't taken for an empty one" {
+  make_request(takes: 0s)
+  io.save("state/archive.json", "\{")
+  expect first_wait() fails DamagedHistory { .. }
+}
+
+test "there's no turn unless it could be saved" {
+  var turns = open_turns()
+  Fs.free_bytes = 0
+  expect turns.begin() fails io.Error { reason: :full, .. }
+}
