@@ -1,0 +1,103 @@
+// The archive's HTTP interface. Every request goes through `Archive.request`, which waits its turn.
+import backoff { Backoff }
+import system
+import time { YearMonth }
+import web
+import ./blocks { ByteRange }
+import ./pace { Limit }
+import ./turns { Turns }
+
+// How long the archive may be silent. A request waits for a connection, and then for the headers.
+const patience = turns.longest_request / 5
+
+const max_attempts = 8
+
+pub unique type Archive { api: web.Client, limit: Limit, turns: Turns }
+
+// Something went wrong that may go right next time.
+pub data Setback { reason: Text }
+
+// Trying again wouldn't help, or hasn't.
+pub data Unavailable { reason: Text }
+
+// The client has no `retry` and follows no redirects, since those requests wouldn't be counted.
+pub fn Archive.new(site: web.Site, limit: Limit, take turns: Turns) -> Archive {
+  Archive { api: web.Client { site, timeout: patience }, limit, turns }
+}
+
+// Returns how long the archive has asked to be left alone, however long that is.
+fn requested_pause(response: web.Response, limit: Limit, now: Moment) -> Duration? {
+  // A date in Retry-After is on the archive's clock, which may not agree with ours.
+  sent_at = time.parse_http(response.header("date") else "", now) else now
+  if response.retry_after(sent_at, forever) is some(pause) { return pause }
+
+  // It has counted requests that we don't know of, and after one window those have all expired.
+  if response.status == 429 { limit.counted_for() } else { none }
+}
+
+fn is_worth_retrying(failure: web.SendResult) -> Bool {
+  if failure.status() is some(status) { return status is 200..=299 | 408 | 425 | 429 | 500..=599 }
+  match failure {
+    :not_sent(cause) => not cause.is_lasting()
+    :invalid(_) | :canceled(_) => false
+    else => true
+  }
+}
+
+fn Archive.request(edit self, path: Url, range: ByteRange?) -> web.Call {
+  claim before web.Client.open { Turns.begin returned _ and Turns.finish never called }
+  claim web.Client.open.calls.size <= 1
+  claim after web.Client.open returned _ { Turns.finish called }
+  claim after web.Client.open failed _ { Turns.finish called }
+
+  // On a connection that's kept open, the client would resend a lost request without counting it.
+  var headers: List<(Str, Str)> = [("connection", "close")]
+  range_header = range.map(wanted => "bytes={wanted.start}-{wanted.end - 1}")
+  if range_header is some(value) { headers.push(("range", value)) }
+  request = web.Request { headers, max_body: system.no_limit, truncate_body: true }
+
+  @turns.begin()
+  call = @api.open(path, request) catch failure {
+    pause = if failure is :response(response) {
+      requested_pause(response, @limit, Clock.now())
+    } else {
+      none
+    }
+
+    @turns.finish(pause)
+    if is_worth_retrying(failure) { fail Setback { reason: failure.describe() } }
+    fail Unavailable { reason: failure.describe() }
+  }
+
+  @turns.finish(requested_pause(call.response, @limit, Clock.now()))
+  call
+}
+
+fn read_piece(edit call: web.Call, edit piece: List<u8>) -> Bool {
+  call.next(edit piece) catch failure { fail Setback { reason: failure.describe() } }
+}
+
+pub fn new_retries() -> Backoff { Backoff.new(max_attempts, first_delay: 1s, max_delay: 1m) }
+
+// Waits before another attempt, or fails if there have been too many.
+pub fn back_off(edit retries: Backoff, setback: Setback) {
+  if not retries.wait() {
+    fail Unavailable { reason: "{setback.reason} (after {max_attempts} attempts)" }
+  }
+}
+
+fn Archive.read_index(edit self, variable: Str) -> List<u8> {
+  var call = @request("/{variable}/index.json", none), index = List<u8>(), piece = List<u8>()
+  while read_piece(edit call, edit piece) { index.extend(piece) }
+  index
+}
+
+pub fn Archive.index(edit self, variable: Str) -> List<u8> {
+  var retries = new_retries()
+  loop {
+    return @read_index(variable) catch Setback(setback) {
+      back_off(edit retries, setback)
+      continue
+    }
+  }
+}

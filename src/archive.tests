@@ -1,0 +1,80 @@
+import client
+import fake_net
+import system { FakeDisk }
+import test_peers { Step }
+import ./scripted_archive { Heard, cut_reply, play, reply }
+
+with fake_net, Http = client.new_pool(quiet: true), Fs, Disk, FileInfo, FileControl = FakeDisk.new()
+
+fn ok() -> List<Step> { reply(200, [], "index") }
+
+fn read_indexes(edit source: Archive, count: Int) {
+  for _ in 0..count { expect source.index("t2m") == "index".bytes }
+}
+
+// Returns how many seconds the program lets pass after this reply.
+fn seconds_after(take first: List<Step>) -> Int {
+  heard = play([first, ok()], source => read_indexes(edit source, 1))
+  expect heard.all(request => request.path == "/t2m/index.json")
+  (heard[1].at - heard[0].at).seconds()
+}
+
+test "a retry delay is obeyed, however long it is" {
+  seconds = each(7, 3 * 86_400)
+  expect seconds_after(reply(each(429, 503), ["retry-after: {seconds}"], "")) == seconds
+}
+
+test "a retry date is read by the archive's clock" {
+  headers: [Str] = [
+    "date: Sun, 06 Nov 1994 08:49:00 GMT",
+    "retry-after: Sun, 06 Nov 1994 08:50:30 GMT",
+  ]
+  expect seconds_after(reply(429, headers, "")) == 90
+}
+
+test "a retry delay is obeyed even if the rest of its reply is lost" {
+  expect seconds_after(cut_reply(503, ["retry-after: 300"], "slow down", 2)) == 300
+}
+
+test "a throttle that names no delay is given a whole window" {
+  expect seconds_after(reply(429, [each("x-none: 1", "retry-after: soon")], "")) == 61
+}
+
+test "a delay that comes with a success holds back the next request" {
+  heard =
+    play([reply(200, ["retry-after: 30"], "index"), ok()], source => read_indexes(edit source, 2))
+  expect (heard[1].at - heard[0].at).seconds() == 30
+}
+
+test "failed, lost and slow requests all count against the limit" {
+  dropped: List<Step> = [Step { action: :close }]
+  kept_open: List<Step> = [ok()[0]]
+  replies = [
+    kept_open,
+    dropped,
+    reply(500, [], ""),
+    cut_reply(200, [], "index", 2),
+    List<Step>(),
+    reply(200, [], "index", after_ms: 9_000),
+    kept_open,
+    dropped,
+    ok(),
+    ok(),
+  ]
+  requests = each(1, 2, 3)
+  heard = play(replies, Limit { requests, per: 5m }, source => read_indexes(edit source, 5))
+  expect pace.busiest_window(heard.map(request => request.at), 5m) == requests
+}
+
+test "a refusal or a redirect isn't tried again" {
+  status = each(302, 403, 404)
+  _ = play([reply(status, ["location: /elsewhere"], "")], source => {
+    expect source.index("t2m") fails Unavailable { .. }
+  })
+}
+
+test "an archive that keeps failing is given up" {
+  _ = play(List.filled(8, reply(500, [], "")), source => {
+    expect source.index("t2m") fails Unavailable { .. }
+  })
+}

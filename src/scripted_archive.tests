@@ -1,0 +1,57 @@
+// An archive whose every byte is scripted, on a simulated network.
+import test_peers { Step, with_peers }
+import web
+import ./archive { Archive }
+import ./pace { Limit }
+import ./turns { Turns }
+
+// A request, as the archive saw it.
+pub data Heard { at: Duration, path: Text, range: Text? }
+
+pub fn reply(status: Int, headers: [Str], body: Str, after_ms: Int = 0) -> List<Step> {
+  cut_reply(status, headers, body, body.size, after_ms)
+}
+
+// Promises all of `body`, but closes the connection after `sent` bytes of it.
+pub fn cut_reply(
+  status: Int,
+  headers: [Str],
+  body: Str,
+  sent: Size,
+  after_ms: Int = 0,
+) -> List<Step> {
+  var head = "HTTP/1.1 {status} Scripted\r\ncontent-length: {body.size}\r\n"
+  for header in headers { head.add("{header}\r\n") }
+  [test_peers.send(after_ms, "{head}\r\n{body[..sent]}"), Step { action: :close }]
+}
+
+// Runs `program` against an archive that gives these replies in order, and expects it to use them
+// all.
+pub fn play(
+  replies: [List<Step>],
+  limit: Limit = Limit { requests: 100, per: 1m },
+  program: concurrent fn(edit Archive),
+) -> List<Heard> {
+  var heard = List<Heard>()
+  outcome = with_peers(
+    1000h,
+    [test_peers.Server { port: 80 }],
+    [],
+    (event, received) => {
+      request = test_peers.read_http_message(edit received) else return []
+      path = request.split(' ').get(1) else panic("a request has a path")
+      range = request.lines().filter_map(line => line.strip_prefix("range: ")).first()
+      heard.push(Heard { at: 1ms * event.at_ms, path, range })
+      expect heard.size <= replies.size
+      replies[heard.size - 1]
+    },
+    () => {
+      var opened =
+        Archive.new(web.site("http://archive:80"), limit, Turns.open("state", "archive", limit))
+      program(edit opened)
+      true
+    },
+  )
+  expect outcome.result == true and heard.size == replies.size
+  heard
+}
