@@ -101,3 +101,39 @@ pub fn Archive.index(edit self, variable: Str) -> List<u8> {
     }
   }
 }
+
+pub data TileName { variable: Text, month: YearMonth, number: Size }
+
+pub fn TileName.text(self) -> Text { "{@variable}/{@month}/{@number}.f32" }
+
+// An answer that's still arriving. `piece` is the part that came last, from offset `at` of the
+// tile.
+pub unique type Transfer {
+  call: web.Call,
+  pub readonly at: Size,
+  pub readonly piece: List<u8> = [],
+}
+
+// Returns false at the end of the answer.
+pub fn Transfer.advance(edit self) -> Bool {
+  @at += @piece.size
+  read_piece(edit @call, edit @piece)
+}
+
+// Returns where in the tile a response's body starts. A server may ignore the range and send it
+// all.
+fn body_start(response: web.Response) -> Size? {
+  if response.status == 200 { return 0 }
+  content_range = try response.header("content-range")
+  (first, _) = (try content_range.strip_prefix("bytes ")).cut('-')
+  Size.of(try first.parse_digits(10))
+}
+
+// The answer may start before the range does, and may end anywhere.
+pub fn Archive.open_range(edit self, tile: TileName, range: ByteRange) -> Transfer {
+  claim before Archive.request(_, _, asked) { asked == range }
+
+  call = @request("/{tile.variable}/{tile.month}/{tile.number}.f32", range)
+  if body_start(call.response) is some(at) and at <= range.start { return Transfer { call, at } }
+  fail Setback { reason: "the answer isn't for the range that was requested" }
+}

@@ -1,0 +1,107 @@
+// Keeps tiles on disk. No record is kept of what a file holds: each run checks its blocks against
+// the archive's checksums. So nothing has to be synced, and a kill, a power cut, a damaged disk or
+// a tile that the archive has revised all come to the same thing, which is some blocks to fetch.
+import backoff { Backoff }
+import io
+import ./archive { Archive, Setback, TileName }
+import ./blocks { Blocks, ByteRange }
+import ./downloads { Download }
+
+// A tile whose every block has been verified.
+pub type CachedTile { file: io.File }
+
+pub fn CachedTile.read(self, range: ByteRange) -> List<u8> {
+  @file.read_exact(range.start, range.end - range.start) else fail @file.error(:changed)
+}
+
+fn check_blocks(file: io.File, expected: Blocks) -> List<Bool> {
+  size = file.size()
+  var verified = List<Bool>()
+  for block in 0..expected.count() {
+    range = expected.range(block)
+    verified.push(
+      range.end <= size
+        and file.read_exact(range.start, range.end - range.start) is some(bytes)
+        and expected.is_intact(block, bytes)
+    )
+  }
+
+  verified
+}
+
+// Makes one request, and writes each block as soon as it's whole, so an interruption loses at most
+// one.
+fn fetch_range(
+  edit source: Archive,
+  name: TileName,
+  range: ByteRange,
+  edit download: Download,
+  file: io.File,
+  edit retries: Backoff,
+) {
+  proved require download.lacks(range)
+
+  claim before Archive.open_range(_, _, asked) { asked == range }
+
+  // Only verified blocks are written, and each in its own place.
+  claim before io.File.write_at(_, at, bytes) {
+    last Download.receive returned :verified(block, contents)
+      and bytes == contents
+      and at == block * (old download).blocks.block_size
+  }
+
+  var transfer = source.open_range(name, range)
+  while not download.is_complete() and transfer.advance() {
+    loop {
+      match download.receive(transfer.at, transfer.piece) {
+        :needs_more => break
+        :damaged => fail Setback { reason: "a block doesn't match its checksum" }
+        :verified(block, bytes) => {
+          file.write_at(download.blocks.range(block).start, bytes)
+          retries.reset()
+        }
+      }
+    }
+  }
+
+  if download.next_range() == range { fail Setback { reason: "the answer had none of the range" } }
+}
+
+fn fetch_missing(edit source: Archive, name: TileName, edit download: Download, file: io.File) {
+  claim if succeeds {
+    every is_verified in download.verified { is_verified }
+  }
+
+  claim if succeeds { io.File.write_at never failed }
+
+  var retries = archive.new_retries()
+  while download.next_range() is some(range) {
+    fetch_range(
+      edit source,
+      name,
+      range,
+      edit download,
+      file,
+      edit retries,
+    ) catch Setback(setback) {
+      archive.back_off(edit retries, setback)
+    }
+  }
+}
+
+// Returns the tile, after downloading whatever the folder lacks of it.
+pub fn fetch(edit source: Archive, folder: Path, name: TileName, expected: Blocks) -> CachedTile {
+  month_folder: Path = "{folder}/{name.variable}/{name.month}"
+  io.make_folders(month_folder, durable: false)
+  file = io.open_to_write("{month_folder}/{name.number}.f32", durable: false)
+  if file.size() > expected.size { file.resize(expected.size) }
+
+  var download = Download.new(expected, check_blocks(file, expected))
+  missing = download.verified.count(is_verified => not is_verified)
+  if missing > 0 {
+    Log.line("tilefetch: downloading {name.text()}, {missing} of {expected.count()} blocks")
+  }
+
+  fetch_missing(edit source, name, edit download, file)
+  CachedTile { file }
+}

@@ -1,0 +1,85 @@
+import client
+import fake_net
+import system { FakeDisk }
+import test_peers { Step }
+import time { YearMonth }
+import ./archive { Unavailable }
+import ./blocks { blocks_of }
+import ./scripted_archive { Heard, cut_reply, play, reply }
+
+with fake_net, Http = client.new_pool(quiet: true), Fs, Disk, FileInfo, FileControl = FakeDisk.new()
+
+// Its blocks are abcd, efgh, ijkl, mnop and qr.
+const tile: Str = "abcdefghijklmnopqr"
+
+fn tile_path() -> Path { "tiles/t2m/2020-01/3.f32" }
+
+fn put_on_disk(contents: Str) {
+  io.make_folders("tiles/t2m/2020-01")
+  io.save(tile_path(), contents)
+}
+
+fn fetch_tile(edit source: Archive) {
+  name = TileName { variable: "t2m", month: YearMonth { year: 2020, month: 1 }, number: 3 }
+  _ = fetch(edit source, "tiles", name, blocks_of(tile, 4))
+}
+
+fn part(start: Size, body: Str, sent: Size? = none) -> List<Step> {
+  header = "content-range: bytes {start}-{start + body.size - 1}/{tile.size}"
+  cut_reply(206, [header], body, sent else body.size)
+}
+
+// Fetches the tile, expects it to end up whole, and returns the ranges that were asked for.
+fn ranges_asked(replies: [List<Step>]) -> Text {
+  heard = play(replies, source => fetch_tile(edit source))
+  expect heard.all(request => request.path == "/t2m/2020-01/3.f32")
+  expect io.read_text(tile_path()) == tile
+  heard.map(request => Text(request.range?.strip_prefix("bytes=") else "all")).join(" ")
+}
+
+test "a fresh tile takes one request, and a whole one none" {
+  expect ranges_asked([part(0, tile)]) == "0-17"
+  expect ranges_asked([]) == ""
+}
+
+test "only blocks that are absent or damaged are asked for" {
+  put_on_disk("abcdeXghijklmn")
+  expect ranges_asked([part(4, "efgh"), part(12, "mnopqr")]) == "4-7 12-17"
+}
+
+test "a file that's too long is cut" {
+  put_on_disk("{tile}stu")
+  expect ranges_asked([]) == ""
+}
+
+test "short answers, broken ones and throttles are carried on from" {
+  throttle = reply(429, ["retry-after: 20"], "")
+  replies = [part(0, "abc"), part(3, tile[3..], sent: 6), throttle, part(9, tile[9..])]
+  expect ranges_asked(replies) == "0-17 3-17 9-17 9-17"
+}
+
+test "a download is never given up while it's getting somewhere" {
+  expect ranges_asked(List.filled_by(18, at => part(at, tile[at..], sent: 1))).ends_with(" 17-17")
+}
+
+test "a block that's damaged on the way is asked for again" {
+  expect ranges_asked([part(0, "abcdefghiXklmnopqr"), part(8, tile[8..])]) == "0-17 8-17"
+}
+
+test "a server that ignores ranges fills every gap at once" {
+  put_on_disk("abcdeXghijklmn")
+  expect ranges_asked([reply(200, [], tile)]) == "4-7"
+}
+
+test "an answer for other bytes is of no use" {
+  put_on_disk("abcd")
+  wrong = each(part(8, "ijkl"), part(0, "abcd"), reply(206, [], tile), reply(204, [], ""))
+  expect ranges_asked([wrong, part(4, tile[4..])]) == "4-17 4-17"
+}
+
+test "a block that never matches is never written, and the next run keeps those before it" {
+  replies = [part(0, "abcdXfgh")] + List.filled(7, part(4, "Xfgh"))
+  _ = play(replies, source => { expect fetch_tile(edit source) fails Unavailable { .. } })
+  expect io.read_text(tile_path()) == "abcd"
+  expect ranges_asked([part(4, tile[4..])]) == "4-17"
+}
