@@ -1,1 +1,101 @@
-fn main() {}
+// tilefetch: regional monthly means from a reanalysis archive. README.md shows how to run it.
+import cli
+import io
+import settings
+import system
+import time { YearMonth }
+import web
+import ./archive { Archive }
+import ./pace { Limit, Period, Requests }
+import ./regions { Region }
+import ./report
+import ./survey { NotSupplied, Question }
+import ./turns { DamagedHistory, Interrupted, Turns }
+
+// A variable's name is part of a URL and of a folder's name.
+type Variable = Text where is_variable(it), "must be letters, digits, _ and -"
+
+fn is_variable(name: Str) -> Bool {
+  not name.is_empty()
+    and name.bytes.all(byte => byte.is_letter() or byte.is_digit() or byte is '_' | '-')
+}
+
+// Downloads a variable's tiles, and prints each region's monthly means as CSV.
+data Options {
+  archive: cli.Setting,   // the archive's address
+  limit: Requests,        // the most requests that the archive allows in one period
+  per: Period,            // the length of that period, such as 90s, 1m or 24h
+  variable: Variable,     // the archive's name for the variable, such as t2m
+  from: YearMonth,        // the first month
+  to: YearMonth,          // the last month
+  regions: List<Region>,  // NAME=SOUTH,NORTH,WEST,EAST in degrees, once for each region
+  cache: cli.File?,       // where to keep the tiles, if not in ./tiles
+}
+  where from <= to, "--from is after --to",
+    not regions.is_empty(), "--region is needed",
+    Set.of(regions.map(region => region.name)).size == regions.size,
+    "two regions have the same name"
+
+Options is cli.Cli {
+  archive as "--archive URL",
+  per as "--per DURATION",
+  variable as "--variable NAME",
+  from as "--from YYYY-MM",
+  to as "--to YYYY-MM",
+  regions as "--region BOX",
+  cache as "--cache FOLDER"
+}
+
+data BadAddress {}
+
+// The limit is the user's, so the history of requests doesn't go with the tiles or the working
+// folder.
+fn state_folder() -> Path {
+  settings.path("XDG_STATE_HOME/tilefetch")
+    else settings.path("HOME/.local/state/tilefetch")
+    else fail settings.invalid("HOME", "it isn't set")
+}
+
+fn connect(url: Url?, limit: Limit) -> Archive {
+  site = web.site(url else fail BadAddress {}) catch _ { fail BadAddress {} }
+  destination = site.destination() else fail BadAddress {}
+  Archive.new(site, limit, Turns.open(state_folder(), destination.host.lower_ascii(), limit))
+}
+
+fn run(options: Options) {
+  question = Question {
+    variable: options.variable,
+    months: options.from.through(options.to),
+    regions: options.regions,
+  }
+
+  folder: Path = if options.cache is some(chosen) { chosen.path() } else { "tiles" }
+  limit = Limit { requests: options.limit, per: options.per }
+
+  var source = connect(settings.parse_url(options.archive.setting()), limit)
+  rows = survey.answer(edit source, folder, question)
+  io.with_stdout(print => print(report.to_csv(rows)))
+}
+
+fn report_error(exit_code: u8, message: Str) -> u8 {
+  io.report(exit_code, "tilefetch: {system.unquoted_line(message)}")
+}
+
+fn main() -> u8 {
+  options = cli.read<Options>("tilefetch") catch e { return cli.report(e) }
+  run(options) catch failure {
+    return match failure {
+      NotSupplied(e) => report_error(1, "{e.file}: {e.reason}")
+      Interrupted(_) => report_error(1, "interrupted")
+      BadAddress(_) => report_error(2, "--archive must be an http or https URL")
+      settings.Invalid(e) => io.report(2, "tilefetch: {e}")
+      DamagedHistory(e) => report_error(
+        3,
+        "{e.file} is damaged ({e.reason}). Wait out the archive's limit, and then remove it",
+      )
+      io.Error(e) => report_error(3, e.unquoted())
+    }
+  }
+
+  0
+}

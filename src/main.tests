@@ -1,0 +1,218 @@
+// These tests run the real main against a fake archive, on a simulated disk, network and clock.
+import arrays
+import json
+import server/scenarios {
+  CommandResult, FakeResponse, PeerRequest, Peers, peer_address, read_file_bytes, run_command,
+  write_file,
+}
+import ./blocks { checksums_of }
+import ./tiles { encode_cells }
+
+with scenarios
+
+// ## The fake archive
+
+// The grid has five rows and four columns. It's cut into four tiles: 3x3, 3x1, 2x3 and 2x1.
+const latitudes = [90, 60, 0, -60, -90]
+const longitudes = [0, 90, 180, 270]
+const fill = -9999
+const block_size = 10  // A cell can straddle two blocks.
+
+type Grid = [Int; 20]
+
+const january: Grid = [1, 2, 3, 4, 10, 20, fill, 40, 100, 200, fill, 400, 7, 7, 7, 7, 8, 8, 8, 8]
+
+fn tile_of(grid: Grid, number: Int) -> List<u8> {
+  var cells = List<F32>()
+  for at, value in grid {
+    if at / 12 * 2 + at % 4 / 3 == number { cells.push(F32(value)) }
+  }
+
+  encode_cells(cells)
+}
+
+// `grids` has January 2020 and February 2020.
+shared type FakeArchive {
+  grids: List<Grid> = [
+    january,
+    arrays.map(january, value => if value == fill { 0 } else { value * 2 }),
+  ],
+  requests: List<Text> = [],
+  times: List<Duration> = [],
+}
+
+fn FakeArchive.index(self) -> Text {
+  months =
+    @grids.map(grid => List.filled_by(4, number => checksums_of(tile_of(grid, number), block_size)))
+  """
+    \{"latitudes": {latitudes}, "longitudes": {longitudes}, "tile_rows": 3, "tile_columns": 3,
+    "block_size": {block_size}, "fill_value": {fill},
+    "months": \{"2020-01": {json.encode(months[0])}, "2020-02": {json.encode(months[1])}\}\}
+    """
+}
+
+FakeArchive is Peers {
+  fn respond(edit self, request: PeerRequest) -> FakeResponse {
+    range = request.header("range") else ""
+    @requests.push("{request.route[1..].join("/")} {range}".trim())
+    @times.push(request.at - Moment.epoch())
+
+    // No window ever has more requests than the limit that `command` gives.
+    expect pace.busiest_window(@times, 1m) <= 3
+
+    match request.route {
+      ["GET", "t2m", "index.json"] => FakeResponse { body: @index() }
+      ["GET", "t2m", month, file] => {
+        tile = tile_of(@grids[if month == "2020-01" { 0 } else { 1 }], Int(file[0] - '0'))
+        [some(first), some(last)] = range.trim_prefix("bytes=").split('-').map(end => end.to_int())
+          else panic("a tile is asked for by range")
+        FakeResponse {
+          status: 206,
+          headers: [("content-range", "bytes {first}-{last}/{tile.size}")],
+          binary_body: copy tile[first..last + 1],
+        }
+      }
+      else => FakeResponse { status: 404 }
+    }
+  }
+}
+
+with Peers = FakeArchive {}
+
+// ## Running the tool
+
+fn with_archive(scene: fn()) {
+  scenarios.run(main, autostart: false, settings: ["XDG_STATE_HOME=/state"], scene)
+}
+
+fn command(rest: Str) -> Text {
+  "--archive {peer_address("archive")} --limit 3 --per 1m --variable t2m --from 2020-01 {rest}"
+}
+
+// ## Tests
+
+test "it prints a row for each region and month" {
+  with_archive(() => {
+    regions = "--region west=0,60,-90,0 --region gap=0,60,180,180 --region pole=90,90,0,360"
+    run = run_command(command("--to 2020-02 {regions} --region between=10,20,10,20"))
+    expect run.exit_code == 0
+    expect run.stdout == """
+      region,month,mean,cells
+      west,2020-01,175,4
+      west,2020-02,350,4
+      gap,2020-01,,0
+      gap,2020-02,0,2
+      pole,2020-01,2.5,4
+      pole,2020-02,5,4
+      between,2020-01,,0
+      between,2020-02,,0
+
+      """
+  })
+}
+
+test "only the tiles that are needed are fetched, and only once" {
+  with_archive(() => {
+    arguments = command("--to 2020-01 --region a=-60,0,270,270 --region b=0,0,270,280 --cache kept")
+    first = run_command(arguments)
+
+    // The first run has used up the minute's requests.
+    waiting = "tilefetch: waiting 61s until the archive allows another request\n"
+    expect run_command(arguments) == CommandResult { stdout: first.stdout, stderr: waiting }
+    expect Peers.requests == [
+      "t2m/index.json",
+      "t2m/2020-01/1.f32 bytes=0-11",
+      "t2m/2020-01/3.f32 bytes=0-7",
+      "t2m/index.json",
+    ]
+    expect read_file_bytes("kept/t2m/2020-01/1.f32") == tile_of(january, 1)
+  })
+}
+
+test "when the archive revises a tile, the block that changed is fetched again" {
+  with_archive(() => {
+    arguments = command("--to 2020-01 --region a=60,60,0,0")
+    expect run_command(arguments).stdout.ends_with("a,2020-01,10,1\n")
+    Peers.grids[0][4] = 11
+    expect run_command(arguments).stdout.ends_with("a,2020-01,11,1\n")
+    expect Peers.requests.last() == "t2m/2020-01/0.f32 bytes=10-19"
+  })
+}
+
+type Value = Int where -300 <= it <= 300
+type Parallel = Int where -3 <= it <= 3
+type Meridian = Int where -4 <= it <= 8
+
+test "it matches a simple model" (
+  cells: [Value?; 20],
+  edges: (Parallel, Parallel, Meridian, Meridian),
+) {
+  (south, north) = (min(edges.0, edges.1) * 30, max(edges.0, edges.1) * 30)
+  (west, east) = (edges.2 * 45, edges.3 * 45)
+  var end = east
+  while end < west { end += 360 }
+
+  var weighted = 0.0, weights = 0.0, count = 0
+  for at, cell in cells {
+    (latitude, longitude) = (latitudes[at / 4], longitudes[at % 4])
+    is_inside =
+      south <= latitude <= north and [-360, 0, 360].any(turn => west <= longitude + turn <= end)
+    if is_inside and cell is some(value) {
+      weighted += F64(latitude).to_radians().cos() * F64(value)
+      weights += F64(latitude).to_radians().cos()
+      count += 1
+    }
+  }
+
+  Peers.grids[0] = arrays.map(cells, cell => Int(cell else fill))
+  with_archive(() => {
+    run = run_command(command("--to 2020-01 --region a={south},{north},{west},{east}"))
+    row = run.stdout.lines()[1].split(',').list()
+    expect row[3] == "{count}"
+    if count == 0 {
+      expect row[2] == ""
+    } else {
+      expect row[2].to_float() is some(mean) and (mean - weighted / weights).abs() < 2e-5
+    }
+  })
+}
+
+test "a month or a variable that the archive lacks is reported before any tile is fetched" {
+  with_archive(() => {
+    expect run_command(command("--to 2020-03 --region a=0,0,0,0")) == CommandResult {
+      exit_code: 1,
+      stderr: "tilefetch: t2m/index.json: the archive has no data for 2020-03\n",
+    }
+
+    run = run_command(command("--to 2020-01 --region a=0,0,0,0").replace("t2m", "snow"))
+    expect run.exit_code == 1
+      and run.stderr.contains("snow/index.json")
+      and run.stderr.contains("404")
+    expect Peers.requests == ["t2m/index.json", "snow/index.json"]
+  })
+}
+
+test "a mistake on the command line sends nothing" {
+  (right, wrong, message) = each(
+    ("--to 2020-01", "--to 2019-12", "--from is after --to"),
+    ("--region a=0,0,0,0", "", "--region"),
+    ("a=0,0,0,0", "a=0,0,0,0 --region a=1,1,1,1", "the same name"),
+    ("a=0,0,0,0", "a=1,0,0,0", "NAME=SOUTH,NORTH,WEST,EAST"),
+    ("t2m", "..", "--variable"),
+    ("--limit 3", "--limit 0", "--limit"),
+    ("--per 1m", "--per 0s", "--per"),
+    ("http:", "ftp:", "--archive"),
+  )
+  with_archive(() => {
+    run = run_command(command("--to 2020-01 --region a=0,0,0,0").replace(right, wrong))
+    expect run.exit_code == 2 and run.stderr.contains(message) and Peers.requests.is_empty()
+  })
+}
+
+test "a cache that can't be written is reported" {
+  with_archive(() => {
+    write_file("tiles", "not a folder")
+    run = run_command(command("--to 2020-01 --region a=0,0,0,0"))
+    expect run.exit_code == 3 and run.stderr.contains("tiles") and run.stdout == ""
+  })
+}
