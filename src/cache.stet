@@ -1,11 +1,20 @@
 // Keeps tiles on disk. No record is kept of what a file holds: each run checks its blocks against
-// the archive's checksums. So nothing has to be synced, and a kill, a power cut, a damaged disk or
-// a tile that the archive has revised all come to the same thing, which is some blocks to fetch.
+// the archive's checksums. So a kill, a power cut, a damaged disk and a tile that the archive has
+// revised all come to the same thing, which is some blocks to fetch.
 import backoff { Backoff }
 import io
 import ./archive { Archive, Setback, TileName }
 import ./blocks { Blocks, ByteRange }
 import ./downloads { Download }
+import ./turns
+
+// Someone else may share the folder, and mustn't change a tile between its check and its use.
+pub fn lock(folder: Path, variable: Str) -> io.Lock {
+  // If an earlier run made these but couldn't sync them, each call makes up for only its deepest.
+  io.make_folders(folder)
+  io.make_folders("{folder}/{variable}")
+  turns.lock("{folder}/{variable}/")
+}
 
 // A tile whose every block has been verified.
 pub type CachedTile { file: io.File }
@@ -92,8 +101,9 @@ fn fetch_missing(edit source: Archive, name: TileName, edit download: Download, 
 // Returns the tile, after downloading whatever the folder lacks of it.
 pub fn fetch(edit source: Archive, folder: Path, name: TileName, expected: Blocks) -> CachedTile {
   month_folder: Path = "{folder}/{name.variable}/{name.month}"
-  io.make_folders(month_folder, durable: false)
-  file = io.open_to_write("{month_folder}/{name.number}.f32", durable: false)
+  io.make_folders(month_folder)
+  path: Path = "{month_folder}/{name.number}.f32"
+  file = io.open_to_write(path)
   if file.size() > expected.size { file.resize(expected.size) }
 
   var download = Download.new(expected, check_blocks(file, expected))
@@ -103,5 +113,13 @@ pub fn fetch(edit source: Archive, folder: Path, name: TileName, expected: Block
   }
 
   fetch_missing(edit source, name, edit download, file)
+
+  // Even if nothing was missing, the run that wrote the blocks may have been killed before this.
+  file.sync() catch e {
+    // The blocks would go on reading back as intact, though the disk may not have them.
+    io.remove(path)
+    fail e
+  }
+
   CachedTile { file }
 }

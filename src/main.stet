@@ -12,6 +12,9 @@ import ./report
 import ./survey { NotSupplied, Question }
 import ./turns { DamagedHistory, Interrupted, Turns }
 
+// Every request goes through the one function that waits for a turn.
+claim never uses web.Http.send except [archive.Archive.request]
+
 // A variable's name is part of a URL and of a folder's name.
 type Variable = Text where is_variable(it), "must be letters, digits, _ and -"
 

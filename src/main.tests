@@ -1,9 +1,10 @@
 // These tests run the real main against a fake archive, on a simulated disk, network and clock.
 import arrays
 import json
+import tasks
 import server/scenarios {
   CommandResult, FakeResponse, PeerRequest, Peers, peer_address, read_file_bytes, run_command,
-  write_file,
+  write_file, set_peer, set_peer_deadline, start_command, wait,
 }
 import ./blocks { checksums_of }
 import ./tiles { encode_cells }
@@ -39,6 +40,8 @@ shared type FakeArchive {
   ],
   requests: List<Text> = [],
   times: List<Duration> = [],
+  next_delay: Duration? = none,  // if it's set, the next request is throttled for this long
+  paused_until: Moment = Moment.epoch(),
 }
 
 fn FakeArchive.index(self) -> Text {
@@ -59,6 +62,12 @@ FakeArchive is Peers {
 
     // No window ever has more requests than the limit that `command` gives.
     expect pace.busiest_window(@times, 1m) <= 3
+
+    expect request.at >= @paused_until
+    if @next_delay.take() is some(delay) {
+      @paused_until = request.at + delay
+      return FakeResponse { status: 429, headers: [("retry-after", "{delay.seconds()}")] }
+    }
 
     match request.route {
       ["GET", "t2m", "index.json"] => FakeResponse { body: @index() }
@@ -82,6 +91,7 @@ with Peers = FakeArchive {}
 // ## Running the tool
 
 fn with_archive(scene: fn()) {
+  _ = peer_address("archive")  // This creates the fake.
   scenarios.run(main, autostart: false, settings: ["XDG_STATE_HOME=/state"], scene)
 }
 
@@ -214,5 +224,88 @@ test "a cache that can't be written is reported" {
     write_file("tiles", "not a folder")
     run = run_command(command("--to 2020-01 --region a=0,0,0,0"))
     expect run.exit_code == 3 and run.stderr.contains("tiles") and run.stdout == ""
+  })
+}
+
+// ## Interruptions
+
+// This needs two tiles, and so the whole of a minute's requests.
+fn north() -> Text { command("--to 2020-01 --region north=0,60,-90,0") }
+
+const north_table: Str = "region,month,mean,cells\nnorth,2020-01,175,4\n"
+
+fn expect_north_to_finish() {
+  expect run_command(north()).stdout == north_table
+  for number in 0..2 {
+    expect read_file_bytes("tiles/t2m/2020-01/{number}.f32") == tile_of(january, number)
+  }
+}
+
+test "whatever fails, the next run ends with the same tiles and means, within the limit" {
+  with_archive(() => {
+    first = simulate(() => run_command(north()))
+    expect first.exit_code != 0 or first.stdout == north_table
+
+    // After a disk error or a kill, the simulation cuts the power once the next run has ended. That
+    // loses a tile that could be neither synced nor removed, and it takes another run to restore
+    // it.
+    if first.exit_code is 3 | 137 { expect run_command(north()).stdout == north_table }
+    expect_north_to_finish()
+  })
+}
+
+test "after one kill or failed sync, the next run's tiles survive a power cut" {
+  (faults, message) = each(
+    (
+      "crash(Disk.sync_yielding, 23), power_loss(end_of_command, 1)",
+      "downloading t2m/2020-01/1.f32",
+    ),
+    (
+      "error(Disk.sync_yielding, 3, failed(other)), late_power_loss(after_failed_sync, 1)",
+      "tiles:",
+    ),
+    (
+      "error(Disk.sync_yielding, 23, failed(other)), late_power_loss(after_failed_sync, 1)",
+      "1.f32:",
+    ),
+  )
+  with_archive(() => {
+    first = simulate(replay: faults, () => run_command(north()))
+    expect first.exit_code != 0 and first.stderr.contains(message)
+    expect_north_to_finish()
+  })
+}
+
+test "runs at the same time share the limit and the tiles" {
+  with_archive(() => {
+    runs = simulate(only: [], () => tasks.map_index(3, _ => run_command(north())))
+    expect runs.all(run => run.stdout == north_table)
+    expect Peers.requests.count(request => request.contains("bytes=")) == 2
+  })
+}
+
+test "runs that keep their tiles apart still share the limit" {
+  with_archive(() => {
+    runs = tasks.map_index(3, number => run_command("{north()} --cache tiles{number}"))
+    expect runs.all(run => run.stdout == north_table) and Peers.requests.size == 9
+  })
+}
+
+test "a run that's killed during a retry delay leaves the rest of it to the next" {
+  Peers.next_delay = 10m
+  with_archive(() => {
+    first = start_command(north())
+    wait(1m)
+    first.signal(:kill)
+    expect Peers.requests.size == 1
+    expect run_command(north()).stdout == north_table
+  })
+}
+
+test "an archive that's down is reported, and no table is printed" {
+  with_archive(() => {
+    set_peer("archive", each(:down, :stall, :drop))
+    run = run_command(north())
+    expect run.exit_code == 1 and run.stdout == "" and run.stderr.contains("after 8 attempts")
   })
 }

@@ -1,6 +1,5 @@
 // Answers a researcher's question: fetches the tiles that it needs, and adds up each region's
 // cells.
-import io
 import time { YearMonth }
 import ./archive { Archive, Setback, TileName, Unavailable }
 import ./cache
@@ -8,7 +7,6 @@ import ./catalogs { Catalog, InvalidIndex }
 import ./means { Sum }
 import ./regions { Region }
 import ./report { Row }
-import ./turns
 
 pub data Question { variable: Text, months: List<YearMonth>, regions: List<Region> }
 
@@ -58,10 +56,7 @@ fn sum_month(
 
 // Returns a row for each region and month. Tiles are kept in `folder`.
 pub fn answer(edit source: Archive, folder: Path, question: Question) -> List<Row> {
-  // Someone else may share the folder, and mustn't change a tile between its check and its use.
-  io.make_folders("{folder}/{question.variable}")
-  _lock = turns.lock("{folder}/{question.variable}/")
-
+  _lock = cache.lock(folder, question.variable)
   catalog = read_catalog(edit source, question)
   sums = question.months.map(month => sum_month(edit source, folder, catalog, question, month))
 
