@@ -1,0 +1,94 @@
+"""A made-up archive of 2 m temperatures for 2020, on a quarter-degree grid.
+
+    python3 test/demo_archive.py PORT    # serves it on this machine for ten minutes
+"""
+import array
+import functools
+import hashlib
+import http.server
+import json
+import math
+import sys
+import threading
+import time
+
+LATITUDES = [90 - row / 4 for row in range(721)]
+LONGITUDES = [column / 4 for column in range(1440)]
+TILE_ROWS, TILE_COLUMNS, BLOCK_SIZE = 361, 720, 65536
+FILL_VALUE = 9.96921e36
+
+
+@functools.cache
+def row_of(month, latitude):
+    """Returns a row of the grid. There's no data south of 80 S, nor along every tenth meridian."""
+    season = -15 * math.cos((month - 1) * math.pi / 6) * latitude / 90
+    zonal = 250 + 50 * math.cos(math.radians(latitude)) + season
+    cells = [
+        FILL_VALUE if latitude < -80 or longitude % 10 == 0 else zonal + longitude / 100
+        for longitude in LONGITUDES
+    ]
+    return array.array("f", cells)
+
+
+@functools.cache
+def tile_of(month, number):
+    top, left = number // 2 * TILE_ROWS, number % 2 * TILE_COLUMNS
+    rows = [row_of(month, latitude) for latitude in LATITUDES[top : top + TILE_ROWS]]
+    return b"".join(row[left : left + TILE_COLUMNS].tobytes() for row in rows)
+
+
+def checksums_of(tile):
+    starts = range(0, len(tile), BLOCK_SIZE)
+    return [hashlib.sha256(tile[start : start + BLOCK_SIZE]).hexdigest() for start in starts]
+
+
+INDEX = {
+    "latitudes": LATITUDES,
+    "longitudes": LONGITUDES,
+    "tile_rows": TILE_ROWS,
+    "tile_columns": TILE_COLUMNS,
+    "block_size": BLOCK_SIZE,
+    "fill_value": FILL_VALUE,
+    "months": {
+        f"2020-{month:02}": [checksums_of(tile_of(month, number)) for number in range(4)]
+        for month in range(1, 13)
+    },
+}
+
+
+class Archive(http.server.BaseHTTPRequestHandler):
+    def do_GET(self):
+        match self.path.split("/"):
+            case ["", "t2m", "index.json"]:
+                self.reply(200, {}, json.dumps(INDEX).encode())
+            case ["", "t2m", month, file]:
+                tile = tile_of(int(month[5:]), int(file.removesuffix(".f32")))
+                first, last = map(int, self.headers["Range"].removeprefix("bytes=").split("-"))
+                content_range = f"bytes {first}-{last}/{len(tile)}"
+                self.reply(206, {"Content-Range": content_range}, tile[first : last + 1])
+            case _:
+                self.reply(404, {}, b"")
+
+    def reply(self, status, headers, body):
+        self.send_response(status)
+        for name, value in {**headers, "Content-Length": len(body)}.items():
+            self.send_header(name, value)
+        self.end_headers()
+        self.send_body(body)
+
+    def send_body(self, body):
+        self.wfile.write(body)
+
+    def log_message(self, *_):
+        pass
+
+
+def start(port, handler=Archive):
+    server = http.server.ThreadingHTTPServer(("127.0.0.1", port), handler)
+    threading.Thread(target=server.serve_forever, daemon=True).start()
+
+
+if __name__ == "__main__":
+    start(int(sys.argv[1]))
+    print("ready", flush=True)
+    time.sleep(600)
