@@ -36,8 +36,13 @@ pub fn Turns.open(folder: Path, host: Str, limit: Limit) -> Turns {
   io.make_folders(folder)
   held = lock("{folder}/{host}.lock")
   file: Path = "{folder}/{host}.json"
-  history = read_history(file)
-  resumed = Pace.resume(limit, history, Clock.now(), Clock.monotonic())
+  var history = read_history(file)
+
+  // A date in the future is settled now, or every run until then would count that request anew.
+  date = Clock.now()
+  for edit made in history.requests { made = min(made, date) }
+
+  resumed = Pace.resume(limit, history, date, Clock.monotonic())
   Turns { file, limit, pace: resumed, history, lock: held }
 }
 

@@ -34,6 +34,14 @@ test "a request that a killed run left unanswered still counts" {
   expect first_wait() == 0
 }
 
+test "a request that's dated in the future holds up only one run" {
+  io.make_folders("state")
+  io.save("state/archive.json", json.encode(History { requests: [Clock.now() + 9000h] }))
+  make_request(takes: 0s)
+  _ = tasks.sleep(2m)
+  expect first_wait() == 0
+}
+
 test "a pause outlasts the run that was told of it, and doesn't hold up another host" {
   start = Clock.monotonic()
   make_request(takes: 0s, pause: 48h)
