@@ -18,3 +18,26 @@
 6. The archive never gets more requests from me in any window than its limit allows, even if I stop
    a run and start another.
 7. When the archive asks me to wait, it hears nothing from me until that time is over.
+
+## Other rules
+- NaN and the infinities are missing cells too, whatever the fill value is.
+- A region that has no cell's center in it gets a row with no mean and 0 cells.
+- Rows come region by region, in the order given, and then by month. Two regions can't share a name.
+- A mean is printed to the precision of a 32-bit float, as the cells are.
+- A region's edges may have up to six decimal places, and the archive's coordinates are rounded to six.
+- If any month isn't in the index, no tile is fetched. If anything fails, no table is printed.
+- Every run reads the index afresh, which costs one request, so it needs the archive even when all
+  its tiles are on disk. If the archive has revised a tile, the blocks that changed are fetched again.
+- A file in the cache may be incomplete or have gaps until a run that needs it has succeeded. A block
+  that had only partly arrived when a run ended is fetched again from its start.
+- Requests are made one at a time. Each counts from when it was answered or given up, for the period
+  plus a tenth of it, or plus a second if that's less.
+- The limit is kept for each host name, among the runs that share a state folder. Such runs take
+  turns, as do runs for one variable in one cache. From one run to the next it relies on the computer's
+  date, and on `--per` not growing, since older requests are forgotten.
+- A retry delay is obeyed however long it is, by later runs too. A 429 that names none is given a
+  whole period.
+- After a 408, 425, 429 or 5xx, a minute's silence, a broken connection or a wrong checksum, it tries
+  again. It gives up on a file at the eighth such failure since a block was last verified.
+- Redirects aren't followed.
+- A damaged history of requests stops the run, rather than being taken for an empty one.

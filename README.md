@@ -1,3 +1,68 @@
 # tilefetch
 
-Downloads climate grid tiles from a reanalysis archive, and computes regional monthly means.
+Downloads climate grid tiles from a reanalysis archive, and prints each region's monthly mean. Cells
+are weighted by the cosine of their latitude, and missing ones are skipped. It stays under the
+archive's request limit, obeys its retry delays, and after an interruption fetches only what's missing.
+
+## Running it
+
+Build it with `stet build`, which writes tmp/main. To try it, start the made-up archive, which stops
+by itself after ten minutes, and wait for it to print "ready":
+
+    python3 test/demo_archive.py 8000 &
+
+    tmp/main --archive http://127.0.0.1:8000 --limit 30 --per 1m \
+      --variable t2m --from 2020-01 --to 2020-02 \
+      --region europe=35,70,-10,40 --region south-pole=-90,-85,0,360
+
+It prints its progress on standard error, and then the table as CSV:
+
+    region,month,mean,cells
+    europe,2020-01,274.10687,27495
+    europe,2020-02,275.22623,27495
+    south-pole,2020-01,,0
+    south-pole,2020-02,,0
+
+- `--limit` and `--per` are the archive's limit, here 30 requests in any minute.
+- A region is `NAME=SOUTH,NORTH,WEST,EAST` in degrees. It runs eastward from WEST, so `-5,5,160,-150`
+  crosses the date line. It has the cells whose centers are inside it or on its edge.
+- `mean` is empty if no cell had data, and `cells` is how many were used.
+- Tiles are kept in ./tiles, or in the folder given by `--cache`. Recent requests are remembered in
+  `$XDG_STATE_HOME/tilefetch` or `~/.local/state/tilefetch`, so that the limit holds across runs.
+- It exits with 1 if the archive couldn't supply the data, 2 for a wrong option, and 3 for trouble
+  with its own files. To resume, run the same command again.
+
+## The archive
+
+`VARIABLE/index.json` gives the cells' centers, how the grid is cut into tiles, and the SHA-256 of
+each block of each tile:
+
+    {
+      "latitudes": [90, 0, -90], "longitudes": [0, 90, 180, 270],
+      "tile_rows": 3, "tile_columns": 2, "block_size": 16, "fill_value": -9999,
+      "months": {"2020-01": [["HASH", "HASH"], ["HASH", "HASH"]]}
+    }
+
+`VARIABLE/YYYY-MM/N.f32` is tile N, counting from 0 across the grid and then down. It holds one
+little-endian 32-bit float for each cell, a row at a time. The tiles on the grid's last edges may be
+smaller, and so may a tile's last block.
+
+## How sure it is
+
+Proved:
+- Every latitude has a weight above zero. That the weight is the cosine is only tested.
+- Adding a missing cell to a mean changes nothing. Any other is counted once, with the same weight in
+  the sum and in the total. With no cells there's no mean, and its place in the table is empty.
+  Choosing a region's tiles and cells, and reading their values, is only tested.
+- A requested range lies within its tile and overlaps no verified block. Only blocks that passed the
+  checksum test are written, each in its own place, and a download succeeds only once every block is
+  verified. The checksum test itself, finding what's already on disk, and writing the Range header
+  are only tested.
+- Every request first waits until the limiter has room and no retry delay is running, and is reported
+  to the limiter afterward. That the limiter's count and delays are right, within a run and from one
+  run to the next, is only tested.
+
+Tested, against simulated archives and over a real socket: a resumed tile equals a fresh one, no
+window has too many requests, and retry delays are obeyed. The tests include short, broken and
+damaged answers, kills, power cuts, failing disks and runs at the same time, and compare the means
+with a plain calculation. It hasn't been run against a real archive.
