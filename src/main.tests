@@ -1,5 +1,4 @@
 // These tests run the real main against a fake archive, on a simulated disk, network and clock.
-import arrays
 import json
 import tasks
 import server/scenarios {
@@ -19,7 +18,7 @@ const longitudes = [0, 90, 180, 270]
 const fill = -9999
 const block_size = 10  // A cell can straddle two blocks.
 
-type Grid = [Int; 20]
+type Grid = List<Int>
 
 const january: Grid = [1, 2, 3, 4, 10, 20, fill, 40, 100, 200, fill, 400, 7, 7, 7, 7, 8, 8, 8, 8]
 
@@ -34,10 +33,7 @@ fn tile_of(grid: Grid, number: Int) -> List<u8> {
 
 // `grids` has January 2020 and February 2020.
 shared type FakeArchive {
-  grids: List<Grid> = [
-    january,
-    arrays.map(january, value => if value == fill { 0 } else { value * 2 }),
-  ],
+  grids: List<Grid> = [january, january.map(value => if value == fill { 0 } else { value * 2 })],
   requests: List<Text> = [],
   times: List<Duration> = [],
   next_delay: Duration? = none,  // if it's set, the next request is throttled for this long
@@ -174,7 +170,7 @@ test "it matches a simple model" (
     }
   }
 
-  Peers.grids[0] = arrays.map(cells, cell => Int(cell else fill))
+  Peers.grids[0] = cells.map(cell => Int(cell else fill))
   with_archive(() => {
     run = run_command(command("--to 2020-01 --region a={south},{north},{west},{east}"))
     row = run.stdout.lines()[1].split(',').list()
