@@ -32,9 +32,10 @@
   that had only partly arrived when a run ended is fetched again from its start.
 - Requests are made one at a time. Each counts from when it was answered or given up, for the period
   plus a tenth of it, or plus a second if that's less.
-- The limit is kept for each host name, among the runs that share a state folder. Such runs take
-  turns, as do runs for one variable in one cache. From one run to the next it relies on the computer's
-  date, and on `--per` not growing, since older requests are forgotten.
+- The limit is kept for each host name, in any case and with or without a final dot, among the runs
+  that share a state folder. Such runs take turns, as do runs for one variable in one cache. From one
+  run to the next it relies on the computer's date, and on `--per` not growing, since older requests
+  are forgotten.
 - A retry delay is obeyed however long it is, by later runs too. A 429 that names none is given a
   whole period.
 - After a 408, 425, 429 or 5xx, a minute's silence, a broken connection or a wrong checksum, it tries

@@ -62,7 +62,10 @@ fn state_folder() -> Path {
 fn connect(url: Url?, limit: Limit) -> Archive {
   site = web.site(url else fail BadAddress {}) catch _ { fail BadAddress {} }
   destination = site.destination() else fail BadAddress {}
-  Archive.new(site, limit, Turns.open(state_folder(), destination.host.lower_ascii(), limit))
+
+  // Archive.example and archive.example. are one host, and so have one history.
+  host = destination.host.trim_suffix(".").lower_ascii()
+  Archive.new(site, limit, Turns.open(state_folder(), host, limit))
 }
 
 fn run(options: Options) {

@@ -287,6 +287,27 @@ test "runs that keep their tiles apart still share the limit" {
   })
 }
 
+test "the limit is shared however the host's name is spelled" {
+  spelling = each("LocalHost", "localhost.")
+  with_archive(() => {
+    for host in ["localhost", spelling] {
+      expect run_command(north().replace("127.0.0.1", host)).stdout == north_table
+    }
+
+    expect Peers.requests.size == 4
+  })
+}
+
+test "without XDG_STATE_HOME the history is in the home folder, and damage to it stops the run" {
+  with_archive(() => {
+    arguments = "XDG_STATE_HOME= HOME=/home/ann {north()}"
+    expect run_command(arguments).stdout == north_table
+    write_file("/home/ann/.local/state/tilefetch/127.0.0.1.json", "\{")
+    run = run_command(arguments)
+    expect run.exit_code == 3 and run.stderr.contains("is damaged") and Peers.requests.size == 3
+  })
+}
+
 test "a run that's killed during a retry delay leaves the rest of it to the next" {
   Peers.next_delay = 10m
   with_archive(() => {
