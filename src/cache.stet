@@ -8,16 +8,19 @@ import ./blocks { Blocks, ByteRange }
 import ./downloads { Download }
 import ./turns
 
-// Someone else may share the folder, and mustn't change a tile between its check and its use.
-pub fn lock(folder: Path, variable: Str) -> io.Lock {
+// One variable's tiles. Someone else may share the folder, and mustn't change a tile between its
+// check and its use, so they're kept out for as long as this exists.
+pub unique type Cache { folder: Path, pub readonly variable: Text, lock: io.Lock }
+
+pub fn Cache.open(folder: Path, variable: Str) -> Cache {
   // If an earlier run made these but couldn't sync them, each call makes up for only its deepest.
   io.make_folders(folder)
   io.make_folders("{folder}/{variable}")
-  turns.lock("{folder}/{variable}/")
+  Cache { folder: "{folder}/{variable}", variable, lock: turns.lock("{folder}/{variable}/") }
 }
 
-// A tile whose every block has been verified.
-pub type CachedTile { file: io.File }
+// A tile whose every block has been verified. It borrows the lock, so it can't outlast it.
+pub type CachedTile { file: io.File, lock: read io.Lock }
 
 pub fn CachedTile.read(self, range: ByteRange) -> List<u8> {
   @file.read_exact(range.start, range.end - range.start) else fail @file.error(:changed)
@@ -99,8 +102,11 @@ fn fetch_missing(edit source: Archive, name: TileName, edit download: Download, 
 }
 
 // Returns the tile, after downloading whatever the folder lacks of it.
-pub fn fetch(edit source: Archive, folder: Path, name: TileName, expected: Blocks) -> CachedTile {
-  month_folder: Path = "{folder}/{name.variable}/{name.month}"
+pub fn Cache.fetch(self, edit source: Archive, name: TileName, expected: Blocks) -> CachedTile {
+  from self
+  require name.variable == @variable
+
+  month_folder: Path = "{@folder}/{name.month}"
   io.make_folders(month_folder)
   path: Path = "{month_folder}/{name.number}.f32"
   file = io.open_to_write(path)
@@ -121,5 +127,5 @@ pub fn fetch(edit source: Archive, folder: Path, name: TileName, expected: Block
     fail e
   }
 
-  CachedTile { file }
+  CachedTile { file, lock: @lock }
 }

@@ -21,7 +21,7 @@ fn put_on_disk(contents: Str) {
 
 fn fetch_tile(edit source: Archive) {
   name = TileName { variable: "t2m", month: YearMonth { year: 2020, month: 1 }, number: 3 }
-  _ = fetch(edit source, "tiles", name, blocks_of(tile, 4))
+  _ = Cache.open("tiles", "t2m").fetch(edit source, name, blocks_of(tile, 4))
 }
 
 fn part(start: Size, body: Str, sent: Size? = none) -> List<Step> {

@@ -1,5 +1,6 @@
 // These tests run the real main against a fake archive, on a simulated disk, network and clock.
 import json
+import sim
 import tasks
 import server/scenarios {
   CommandResult, FakeResponse, PeerRequest, Peers, peer_address, read_file_bytes, run_command,
@@ -34,6 +35,7 @@ fn tile_of(grid: Grid, number: Int) -> List<u8> {
 // `grids` has January 2020 and February 2020.
 shared type FakeArchive {
   grids: List<Grid> = [january, january.map(value => if value == fill { 0 } else { value * 2 })],
+  limit: Int = 3,  // requests a minute, as `command` says
   requests: List<Text> = [],
   times: List<Duration> = [],
   next_delay: Duration? = none,  // if it's set, the next request is throttled for this long
@@ -56,8 +58,8 @@ FakeArchive is Peers {
     @requests.push("{request.route[1..].join("/")} {range}".trim())
     @times.push(request.at - Moment.epoch())
 
-    // No window ever has more requests than the limit that `command` gives.
-    expect pace.busiest_window(@times, 1m) <= 3
+    // No window ever has more requests than the limit.
+    expect pace.busiest_window(@times, 1m) <= @limit
 
     expect request.at >= @paused_until
     if @next_delay.take() is some(delay) {
@@ -284,6 +286,40 @@ test "runs that keep their tiles apart still share the limit" {
   with_archive(() => {
     runs = tasks.map_index(3, number => run_command("{north()} --cache tiles{number}"))
     expect runs.all(run => run.stdout == north_table) and Peers.requests.size == 9
+  })
+}
+
+test "runs with their own state folders don't fetch the same tile twice" {
+  Peers.limit = 9
+  with_archive(() => {
+    runs = tasks.map_index(3, number => run_command("XDG_STATE_HOME=/state{number} {north()}"))
+    expect runs.all(run => run.stdout == north_table)
+    expect Peers.requests.count(request => request.contains("bytes=")) == 2
+  })
+}
+
+test "a run that shares only the cache can't change a tile between its check and its use" {
+  Peers.limit = 9
+  with_archive(() => {
+    expect_north_to_finish()
+
+    // The first run stalls, and meanwhile the archive revises both tiles and another run starts.
+    // The stall is shorter than the 30 s after which a save of the history would be given up.
+    operation = each(1..=80)
+    (first, second) = sim.pause_at_file_operation(
+      operation,
+      10s,
+      () => run_command(north()),
+      _ => {
+        Peers.grids[0] = Peers.grids[1]
+        run_command("XDG_STATE_HOME=/other {north()}")
+      },
+    )
+
+    if operation == 80 { expect second is none }  // So no operation was left out.
+    revised_table = north_table.replace("175", "350")
+    expect first.stdout == north_table or first.stdout == revised_table
+    if second is some(run) { expect run.stdout == revised_table }
   })
 }
 

@@ -2,7 +2,7 @@
 // cells.
 import time { YearMonth }
 import ./archive { Archive, Setback, TileName, Unavailable }
-import ./cache
+import ./cache { Cache }
 import ./catalogs { Catalog, InvalidIndex }
 import ./means { Sum }
 import ./regions { Region }
@@ -31,7 +31,7 @@ fn read_catalog(edit source: Archive, question: Question) -> Catalog {
 // Returns a sum for each region.
 fn sum_month(
   edit source: Archive,
-  folder: Path,
+  kept: Cache,
   catalog: Catalog,
   question: Question,
   month: YearMonth,
@@ -42,7 +42,7 @@ fn sum_month(
     if not question.regions.any(region => tile.overlaps(region)) { continue }
 
     name = TileName { variable: question.variable, month, number }
-    cached = cache.fetch(edit source, folder, name, expected[number]) catch Unavailable { reason } {
+    cached = kept.fetch(edit source, name, expected[number]) catch Unavailable { reason } {
       fail NotSupplied { file: name.text(), reason }
     }
 
@@ -56,9 +56,9 @@ fn sum_month(
 
 // Returns a row for each region and month. Tiles are kept in `folder`.
 pub fn answer(edit source: Archive, folder: Path, question: Question) -> List<Row> {
-  _lock = cache.lock(folder, question.variable)
+  kept = Cache.open(folder, question.variable)
   catalog = read_catalog(edit source, question)
-  sums = question.months.map(month => sum_month(edit source, folder, catalog, question, month))
+  sums = question.months.map(month => sum_month(edit source, kept, catalog, question, month))
 
   var rows = List<Row>()
   for at, region in question.regions {
