@@ -23,10 +23,28 @@ pub fn Cache.open(folder: Path, variable: Str) -> Cache {
 pub type CachedTile { file: io.File, lock: read io.Lock }
 
 pub fn CachedTile.read(self, range: ByteRange) -> List<u8> {
+  require range.start < range.end
+
+  claim every contents: List<u8> {
+    if succeeds and io.holds(@file.name, contents) {
+      range.end <= contents.size and result == contents[range.start..range.end]
+    }
+  }
+
   @file.read_exact(range.start, range.end - range.start) else fail @file.error(:changed)
 }
 
 fn check_blocks(file: io.File, expected: Blocks) -> List<Bool> {
+  claim never uses files except [files.read]
+  claim if succeeds { result.size == expected.count() }
+
+  // No damaged block is trusted, and no intact one is fetched again.
+  claim every contents: List<u8> {
+    if succeeds and io.holds(file.name, contents) {
+      every block, is_verified in result { is_verified == expected.is_intact_in(contents, block) }
+    }
+  }
+
   size = file.size()
   var verified = List<Bool>()
   for block in 0..expected.count() {
@@ -60,6 +78,11 @@ fn fetch_range(
     last Download.receive returned :verified(block, contents)
       and bytes == contents
       and at == block * (old download).blocks.block_size
+  }
+
+  // None is left unwritten.
+  claim after Download.receive returned :verified(_, contents) {
+    io.File.write_at(file, _, contents) called
   }
 
   var transfer = source.open_range(name, range)
@@ -105,6 +128,24 @@ fn fetch_missing(edit source: Archive, name: TileName, edit download: Download, 
 pub fn Cache.fetch(self, edit source: Archive, name: TileName, expected: Blocks) -> CachedTile {
   from self
   require name.variable == @variable
+
+  // What counts as verified is what the check of this file found, and all the rest is fetched.
+  claim before fetch_missing(_, fetched, download, written) {
+    fetched == name
+      and download.blocks == expected
+      and last check_blocks(checked, against) returned found
+      and checked.name == written.name
+      and against == expected
+      and download.verified == found
+  }
+
+  claim if succeeds {
+    last fetch_missing(_, _, _, written) returned _ and written.name == result.file.name
+  }
+
+  // Nothing else is written, and no block is cut off.
+  claim never uses io.File.write_at except [fetch_range]
+  claim before io.File.resize(_, size) { size == expected.size }
 
   month_folder: Path = "{@folder}/{name.month}"
   io.make_folders(month_folder)

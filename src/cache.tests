@@ -14,26 +14,29 @@ const tile: Str = "abcdefghijklmnopqr"
 
 fn tile_path() -> Path { "tiles/t2m/2020-01/3.f32" }
 
-fn put_on_disk(contents: Str) {
+fn put_on_disk(contents: [u8]) {
   io.make_folders("tiles/t2m/2020-01")
   io.save(tile_path(), contents)
 }
 
-fn fetch_tile(edit source: Archive) {
-  name = TileName { variable: "t2m", month: YearMonth { year: 2020, month: 1 }, number: 3 }
-  _ = Cache.open("tiles", "t2m").fetch(edit source, name, blocks_of(tile, 4))
+fn tile_name() -> TileName {
+  TileName { variable: "t2m", month: YearMonth { year: 2020, month: 1 }, number: 3 }
 }
 
-fn part(start: Size, body: Str, sent: Size? = none) -> List<Step> {
-  header = "content-range: bytes {start}-{start + body.size - 1}/{tile.size}"
+fn fetch_tile(edit source: Archive, contents: Str = tile) {
+  _ = Cache.open("tiles", "t2m").fetch(edit source, tile_name(), blocks_of(contents, 4))
+}
+
+fn part(start: Size, body: Str, sent: Size? = none, of: Str = tile) -> List<Step> {
+  header = "content-range: bytes {start}-{start + body.size - 1}/{of.size}"
   cut_reply(206, [header], body, sent else body.size)
 }
 
 // Fetches the tile, expects it to end up whole, and returns the ranges that were asked for.
-fn ranges_asked(replies: [List<Step>]) -> Text {
-  heard = play(replies, source => fetch_tile(edit source))
+fn ranges_asked(replies: [List<Step>], contents: Str = tile) -> Text {
+  heard = play(replies, source => fetch_tile(edit source, contents))
   expect heard.all(request => request.path == "/t2m/2020-01/3.f32")
-  expect io.read_text(tile_path()) == tile
+  expect io.read_text(tile_path()) == contents
   heard.map(request => Text(request.range?.strip_prefix("bytes=") else "all")).join(" ")
 }
 
@@ -45,6 +48,39 @@ test "a fresh tile takes one request, and a whole one none" {
 test "only blocks that are absent or damaged are asked for" {
   put_on_disk("abcdeXghijklmn")
   expect ranges_asked([part(4, "efgh"), part(12, "mnopqr")]) == "4-7 12-17"
+}
+
+// It has 1,100 blocks, no two alike, and the last is short.
+fn large_tile() -> Text {
+  List.filled_by(1100, block => block.zero_pad(4)).join("")[..4398]
+}
+
+test "damage is found wherever it is in a large tile" {
+  large = large_tile()
+  var on_disk = copy large.bytes
+  for at in [0, 130, 1027, 4097, 4397] { on_disk[at] ^= 1 }
+  put_on_disk(on_disk)
+
+  replies = [0, 128, 1024, 4096, 4396].map(at => part(at, large[at..].first_bytes(4), of: large))
+  expect ranges_asked(replies, large) == "0-3 128-131 1024-1027 4096-4099 4396-4397"
+}
+
+test "a large tile is resumed from wherever it was cut" {
+  (large, size) = (large_tile(), each(0, 131, 1024, 4099, 4397))
+  put_on_disk(large[..size])
+  start = size - size % 4
+  expect ranges_asked([part(start, large[start..], of: large)], large) == "{start}-4397"
+}
+
+test "a tile that's cut after its check can't be read" {
+  put_on_disk(tile)
+  _ = play([], source => {
+    kept = Cache.open("tiles", "t2m")
+    cached = kept.fetch(edit source, tile_name(), blocks_of(tile, 4))
+    expect cached.read(ByteRange { start: 2, end: 6 }) == "cdef".bytes
+    io.open_to_write(tile_path()).resize(5)
+    expect cached.read(ByteRange { start: 2, end: 6 }) fails io.Error { reason: :changed, .. }
+  })
 }
 
 test "a file that's too long is cut" {
