@@ -1,13 +1,16 @@
 const two_a_minute = Limit { requests: 2, per: 1m }
 
+// A real archive allows something like this. It's more than the window tracks one by one.
+pub const daily_limit = Limit { requests: 10_000, per: 24h }
+
 // The most requests in any period of length `per`, counting both of its ends.
 pub fn busiest_window(times: [Duration], per: Duration) -> Int {
   times.map(start => times.count(time => start <= time <= start + per)).max() else 0
 }
 
-fn delay_after(history: History) -> Duration? {
+fn delay_after(history: History, limit: Limit = two_a_minute) -> Duration? {
   now = Clock.monotonic()
-  Pace.resume(two_a_minute, history, Moment.epoch(), now).delay(now)
+  Pace.resume(limit, history, Moment.epoch(), now).delay(now)
 }
 
 fn made_at(times: [Duration]) -> History {
@@ -29,8 +32,32 @@ test "requests dated far in the future hold a run up for only one window" {
   expect delay_after(made_at([9000h, 9000h])) == 61s
 }
 
+test "a whole day's requests are carried over" {
+  times = List.filled_by(10_000, number => -23h + 1s * number)
+  expect delay_after(made_at(times[1..]), daily_limit) is none
+
+  // The window groups requests, which may add a 4,096th of the period to the margin of a second.
+  expect delay_after(made_at(times), daily_limit) is some(delay) and 1h < delay <= 1h + 23s
+}
+
+test "a daily limit is used in full, and never exceeded" {
+  (start, gap) = (Clock.monotonic(), each(0s, 50ms, 8s))
+  var pace = Pace.resume(daily_limit, History {}, Moment.epoch(), start)
+  var now = start, times = List<Duration>()
+  for _ in 0..25_000 {
+    while pace.delay(now) is some(delay) { now += delay }
+    pace.count_request(now)
+    times.push(now - start)
+    now += gap
+  }
+
+  expect times[9_999] == gap * 9_999
+  expect every at in 10_000..times.size { 24h < times[at] - times[at - 10_000] <= 24h + 23s }
+}
+
 test "an earlier run's pause is seen out" {
-  expect delay_after(History { paused_until: Moment.epoch() + 2h }) == 2h
+  pause = each(2h, 73h, 100_000h)
+  expect delay_after(History { paused_until: Moment.epoch() + pause }) == pause
   expect delay_after(History { paused_until: Moment.epoch() - 1s }) is none
 }
 
