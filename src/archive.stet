@@ -27,6 +27,10 @@ pub fn Archive.new(site: web.Site, limit: Limit, take turns: Turns) -> Archive {
 
 // Returns how long the archive has asked to be left alone, however long that is.
 fn requested_pause(response: web.Response, limit: Limit, now: Moment) -> Duration? {
+  claim any web.Response.retry_after(asked, _, longest) returned pause {
+    identical(asked, response) and longest == forever and (pause is none or result == pause)
+  }
+
   // A date in Retry-After is on the archive's clock, which may not agree with ours.
   sent_at = time.parse_http(response.header("date") else "", now) else now
   if response.retry_after(sent_at, forever) is some(pause) { return pause }
@@ -49,6 +53,14 @@ fn Archive.request(edit self, path: Url, range: ByteRange?) -> web.Call {
   claim web.Client.open.calls.size <= 1
   claim after web.Client.open returned _ { Turns.finish called }
   claim after web.Client.open failed _ { Turns.finish called }
+
+  // Whatever delay a response asks for is passed on, whether or not it's a success.
+  claim after web.Client.open returned _ { requested_pause called }
+  claim after web.Client.open failed :response(_) { requested_pause called }
+  claim before requested_pause { Turns.finish never called }
+  claim before Turns.finish(_, pause) {
+    every requested_pause returned asked { pause == asked }
+  }
 
   // On a connection that's kept open, the client would resend a lost request without counting it.
   var headers: List<(Str, Str)> = [("connection", "close")]

@@ -20,7 +20,7 @@ fn seconds_after(take first: List<Step>) -> Int {
 }
 
 test "a retry delay is obeyed, however long it is" {
-  seconds = each(7, 3 * 86_400)
+  seconds = each(7, 3 * 86_400, 40 * 86_400)
   expect seconds_after(reply(each(429, 503), ["retry-after: {seconds}"], "")) == seconds
 }
 

@@ -323,6 +323,17 @@ test "a run that shares only the cache can't change a tile between its check and
   })
 }
 
+test "a run waits if earlier ones have nearly used up a daily limit" {
+  with_archive(() => {
+    start = Clock.now()
+    history = pace.History { requests: List.filled(9_998, start - 20h) }
+    write_file("/state/tilefetch/127.0.0.1.json", json.encode(history))
+    run = run_command(north().replace("--limit 3 --per 1m", "--limit 10000 --per 24h"))
+    expect run.stdout == north_table
+    expect Peers.times.map(time => (Moment.epoch() + time - start) / 1h) == [0, 0, 4]
+  })
+}
+
 test "the limit is shared however the host's name is spelled" {
   spelling = each("LocalHost", "localhost.")
   with_archive(() => {
@@ -345,13 +356,16 @@ test "without XDG_STATE_HOME the history is in the home folder, and damage to it
 }
 
 test "a run that's killed during a retry delay leaves the rest of it to the next" {
-  Peers.next_delay = 10m
+  Peers.next_delay = each(10m, 100h)
   with_archive(() => {
     first = start_command(north())
     wait(1m)
     first.signal(:kill)
     expect Peers.requests.size == 1
-    expect run_command(north()).stdout == north_table
+
+    // `run_command` would give up after a day.
+    second = start_command(north())
+    expect second.wait_for_exit(101h) == 0 and second.stdout() == north_table
   })
 }
 

@@ -11,7 +11,7 @@ pub const longest_request = 5m
 // Shorter waits aren't worth a message.
 const noticeable_wait = 5s
 
-pub unique type Turns { file: Path, limit: Limit, pace: Pace, history: History, lock: io.Lock }
+pub unique type Turns { file: Path, pace: Pace, history: History, lock: io.Lock }
 
 pub data DamagedHistory { file: Text, reason: Text }
 pub data Interrupted {}
@@ -31,8 +31,33 @@ fn read_history(file: Path) -> History {
   }
 }
 
+fn save_history(file: Path, history: History) {
+  claim if succeeds {
+    last io.save(path, saved, is_durable) returned _
+      and path == file
+      and saved == json.encode(history)
+      and is_durable
+  }
+
+  io.save(file, json.encode(history))
+}
+
 // No other run can call this host until the result is dropped.
 pub fn Turns.open(folder: Path, host: Str, limit: Limit) -> Turns {
+  claim before read_history { lock returned _ }
+  claim if succeeds { result.pace.limit == limit }
+
+  // Each saved request still counts, and will be saved again. A saved pause runs to its end.
+  claim if succeeds {
+    last read_history(file) returned saved
+      and file == result.file
+      and last Clock.now returned date
+      and last Clock.monotonic returned now
+      and result.history.requests == saved.requests.map(made => min(made, date))
+      and result.pace.counted == saved.requests.map(made => now - max(date - made, 0s))
+      and if saved.paused_until is some(end) { result.pace.paused_until == now + (end - date) }
+  }
+
   io.make_folders(folder)
   held = lock("{folder}/{host}.lock")
   file: Path = "{folder}/{host}.json"
@@ -43,13 +68,32 @@ pub fn Turns.open(folder: Path, host: Str, limit: Limit) -> Turns {
   for edit made in history.requests { made = min(made, date) }
 
   resumed = Pace.resume(limit, history, date, Clock.monotonic())
-  Turns { file, limit, pace: resumed, history, lock: held }
+  Turns { file, pace: resumed, history, lock: held }
+}
+
+spec fn Turns.recent_requests(self, date: Moment) -> [Moment] {
+  @history.requests.filter(made => date - made <= @pace.limit.per)
 }
 
 // Returns once a request may be sent. Call `finish` when it has been answered or given up.
 pub fn Turns.begin(edit self) {
   claim before io.save { last Pace.delay returned none }
   claim if succeeds { io.save returned _ }
+  claim if succeeds {
+    any Clock.monotonic returned now { @pace.allows(now) }
+  }
+
+  claim identical(@pace, old @pace) and @file == old @file
+
+  // This request is saved, along with every earlier one that's still within the period.
+  claim if succeeds {
+    last save_history(file, saved) returned _
+      and file == @file
+      and any Clock.now returned date {
+        saved.requests == @history.requests + [date + longest_request]
+          and @recent_requests(date) == (old self).recent_requests(date)
+      }
+  }
 
   while @pace.delay(Clock.monotonic()) is some(delay) {
     if delay >= noticeable_wait {
@@ -62,14 +106,32 @@ pub fn Turns.begin(edit self) {
   // The request is saved before it's sent, in case this run is killed. The next run then can't know
   // when it arrived, so it's given the latest date possible.
   date = Clock.now()
-  expired = date - @limit.counted_for()
-  @history = History { requests: @history.requests.filter(made => made > expired) }
-  io.save(@file, json.encode(History { requests: @history.requests + [date + longest_request] }))
+  counted_for = @pace.limit.counted_for()
+  @history = History { requests: @history.requests.filter(made => date - made < counted_for) }
+  prove @recent_requests(date) == (old self).recent_requests(date)
+  save_history(@file, History { requests: @history.requests + [date + longest_request] })
 }
 
 // The archive counts a request when it arrives. Counting it only now, when it has certainly done
 // so, means that no delay in the network can bunch requests together.
 pub fn Turns.finish(edit self, pause: Duration?) {
+  claim @pace.limit == old @pace.limit and @file == old @file
+
+  // The request is counted and the whole pause is kept, for this run and for later ones.
+  claim any Clock.monotonic returned now {
+    @pace.counted == old @pace.counted + [now]
+      and if pause is some(length) { @pace.paused_until >= now + length }
+  }
+
+  claim any Clock.now returned date {
+    @history.requests == old @history.requests + [date]
+      and if pause is some(length) { @history.paused_until == date + length }
+  }
+
+  claim if succeeds {
+    last save_history(file, saved) returned _ and file == @file and saved == @history
+  }
+
   (date, now) = (Clock.now(), Clock.monotonic())
   @pace.count_request(now)
   @history.requests.push(date)
@@ -78,5 +140,5 @@ pub fn Turns.finish(edit self, pause: Duration?) {
     @history.paused_until = date + length
   }
 
-  io.save(@file, json.encode(@history))
+  save_history(@file, @history)
 }

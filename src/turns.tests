@@ -44,15 +44,32 @@ test "a request that's dated in the future holds up only one run" {
 
 test "a pause outlasts the run that was told of it, and doesn't hold up another host" {
   start = Clock.monotonic()
-  make_request(takes: 0s, pause: 48h)
+  pause = each(48h, 100_000h)
+  make_request(takes: 0s, pause: pause)
   expect first_wait("other") == 0
   _ = first_wait()
-  expect (Clock.monotonic() - start).seconds() == 48 * 3600
+  expect (Clock.monotonic() - start).seconds() == pause.seconds()
 }
 
 test "the history keeps only the requests that still count" {
   for _ in 0..5 { make_request(takes: 1s) }
   expect read_history("state/archive.json").requests.size == 1
+}
+
+test "the history keeps a whole day's requests, from one run to the next" {
+  start = Clock.now()
+  io.make_folders("state")
+  save_history("state/archive.json", History { requests: List.filled(9_998, start - 20h) })
+
+  var hours_waited = List<Int>()
+  for _ in 0..3 {
+    var turns = Turns.open("state", "archive", pace.daily_limit)
+    turns.begin()
+    turns.finish(none)
+    hours_waited.push((Clock.now() - start) / 1h)
+  }
+
+  expect hours_waited == [0, 0, 4]
 }
 
 test "a damaged history isn't taken for an empty one" {
