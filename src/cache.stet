@@ -20,7 +20,7 @@ pub fn Cache.open(folder: Path, variable: Str) -> Cache {
 }
 
 // A tile whose every block has been verified. It borrows the lock, so it can't outlast it.
-pub type CachedTile { file: io.File, lock: read io.Lock }
+pub type CachedTile { pub readonly number: Size, file: io.File, lock: read io.Lock }
 
 pub fn CachedTile.read(self, range: ByteRange) -> List<u8> {
   require range.start < range.end
@@ -32,6 +32,15 @@ pub fn CachedTile.read(self, range: ByteRange) -> List<u8> {
   }
 
   @file.read_exact(range.start, range.end - range.start) else fail @file.error(:changed)
+}
+
+// True if every read so far has agreed with `contents`, which has each tile's bytes by its number.
+pub spec fn holds(contents: [List<u8>]) -> Bool {
+  every CachedTile.read(tile, range) returned bytes {
+    contents.get(tile.number) is some(whole)
+      and range.start <= range.end <= whole.size
+      and bytes == whole[range.start..range.end]
+  }
 }
 
 fn check_blocks(file: io.File, expected: Blocks) -> List<Bool> {
@@ -129,6 +138,8 @@ pub fn Cache.fetch(self, edit source: Archive, name: TileName, expected: Blocks)
   from self
   require name.variable == @variable
 
+  claim if succeeds { result.number == name.number }
+
   // What counts as verified is what the check of this file found, and all the rest is fetched.
   claim before fetch_missing(_, fetched, download, written) {
     fetched == name
@@ -168,5 +179,5 @@ pub fn Cache.fetch(self, edit source: Archive, name: TileName, expected: Blocks)
     fail e
   }
 
-  CachedTile { file, lock: @lock }
+  CachedTile { number: name.number, file, lock: @lock }
 }

@@ -19,6 +19,13 @@ fn put_on_disk(contents: [u8]) {
   io.save(tile_path(), contents)
 }
 
+// Lends a tile that holds `contents`, with no archive behind it.
+pub fn with_cached(contents: [u8], use: fn(CachedTile)) {
+  put_on_disk(contents)
+  kept = Cache.open("tiles", "t2m")
+  use(CachedTile { number: 3, file: io.open(tile_path()), lock: kept.lock })
+}
+
 fn tile_name() -> TileName {
   TileName { variable: "t2m", month: YearMonth { year: 2020, month: 1 }, number: 3 }
 }

@@ -20,7 +20,29 @@ pub fn weight_at(latitude: Latitude) -> Weight {
 // NaN and the infinities aren't measurements either, and one of them would spoil a whole mean.
 fn is_missing(value: F32, fill_value: F32) -> Bool { value == fill_value or not value.is_finite() }
 
-pub type Sum { weighted: F64 = 0.0, total_weight: F64 = 0.0, pub readonly cells: Size = 0 }
+// What one cell adds to a mean.
+pub spec data Term { value: F32, weight: F64 }
+
+// A cell's term, or none if it's missing.
+pub spec fn terms_of(value: F32, fill_value: F32, weight: F64) -> [Term] {
+  if value != fill_value and value.is_finite() { [Term { value, weight }] } else { [] }
+}
+
+// The two sides of the mean's fraction.
+spec fn totals_of(terms: [Term]) -> (F64, F64) {
+  last = terms.last() else return (0.0, 0.0)
+  (weighted, total_weight) = totals_of(terms[..terms.size - 1])
+  (weighted + last.weight * F64(last.value), total_weight + last.weight)
+}
+
+// `terms` lets a claim say which cells have been added.
+pub type Sum {
+  weighted: F64 = 0.0,
+  total_weight: F64 = 0.0,
+  pub readonly cells: Size = 0,
+  pub readonly terms: ProofOnly<List<Term>> = proof_only([]),
+}
+  claim @cells == @terms.size and identical((@weighted, @total_weight), totals_of(@terms))
   // The mean never divides by zero.
   claim if @cells == 0 { @total_weight == 0.0 } else { @total_weight > 0.0 }
 
@@ -31,6 +53,8 @@ pub fn Sum.new() -> Sum {
 }
 
 pub fn Sum.add(edit self, value: F32, fill_value: F32, weight: Weight) {
+  claim identical(@terms, old @terms + terms_of(value, fill_value, weight))
+
   // A missing cell changes nothing.
   claim if value == fill_value or not value.is_finite() { identical(self, old self) }
 
@@ -45,6 +69,7 @@ pub fn Sum.add(edit self, value: F32, fill_value: F32, weight: Weight) {
   @weighted += weight * F64(value)
   @total_weight += weight
   @cells += 1
+  @terms = proof_only(@terms + [Term { value, weight }])
 }
 
 pub fn Sum.mean(self) -> F64? {

@@ -26,6 +26,25 @@ pub Region is FromText {
 
 pub fn Region.has_latitude(self, latitude: Latitude) -> Bool { @south <= latitude <= @north }
 
+// True if the point is in the box or on its edge. A longitude may be written a whole turn away.
+pub spec fn Region.contains(self, latitude: Latitude, longitude: Longitude) -> Bool {
+  turn = full_turn.units
+
+  // The east edge, written so that it isn't less than the west one.
+  var end: Int = @east.units
+  if end < @west.units { end += turn }
+  if end < @west.units { end += turn }
+
+  @south <= latitude <= @north
+    and any turns in -1..=2 { @west.units <= longitude.units + turns * turn <= end }
+}
+
 pub fn Region.has_longitude(self, longitude: Longitude) -> Bool {
   @east - @west >= full_turn or eastward(@west, longitude) <= eastward(@west, @east)
+}
+
+// The two tests above add up to the box.
+pub proof fn contains_both(region: Region, latitude: Latitude, longitude: Longitude) {
+  claim region.contains(latitude, longitude)
+    == (region.has_latitude(latitude) and region.has_longitude(longitude))
 }

@@ -47,7 +47,7 @@ fn sum_month(
     }
 
     for at, region in question.regions {
-      tile.add_cells(region, catalog.fill_value, edit sums[at], range => cached.read(range))
+      tile.add_cells(region, catalog.fill_value, edit sums[at], cached)
     }
   }
 

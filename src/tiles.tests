@@ -1,3 +1,7 @@
+import system { FakeDisk }
+
+with Fs, Disk, FileInfo, FileControl = FakeDisk.new()
+
 pub fn encode_cells(cells: [F32]) -> List<u8> {
   var bytes = List<u8>()
   for cell in cells { bytes.put_le32(cell.bits()) }
@@ -11,7 +15,7 @@ fn region(text: Str) -> Region { Region.read(text) else panic("that's a region")
 fn sum_in(box: Str) -> Sum {
   bytes = encode_cells([40.0, 1000.0, -1.0, 4.0, 2000.0, 16.0])
   var sum = Sum.new()
-  sample().add_cells(region(box), -1.0, edit sum, range => copy bytes[range.start..range.end])
+  cache.with_cached(bytes, cached => sample().add_cells(region(box), -1.0, edit sum, cached))
   sum
 }
 
