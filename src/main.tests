@@ -6,16 +6,22 @@ import server/scenarios {
   CommandResult, FakeResponse, PeerRequest, Peers, peer_address, read_file_bytes, run_command,
   write_file, set_peer, set_peer_deadline, start_command, wait,
 }
-import ./blocks { checksums_of }
+import ./blocks { Checksum, checksums_of }
 import ./tiles { encode_cells }
 
 with scenarios
 
 // ## The fake archive
 
-// The grid has five rows and four columns. It's cut into four tiles: 3x3, 3x1, 2x3 and 2x1.
-const latitudes = [90, 60, 0, -60, -90]
-const longitudes = [0, 90, 180, 270]
+// Unless a test changes it, the grid has five rows and four columns. It's cut into four tiles: 3x3,
+// 3x1, 2x3 and 2x1.
+data Layout {
+  latitudes: List<Int> = [90, 60, 0, -60, -90],
+  longitudes: List<Int> = [0, 90, 180, 270],
+  tile_rows: Int = 3,
+  tile_columns: Int = 3,
+}
+
 const fill = -9999
 const block_size = 10  // A cell can straddle two blocks.
 
@@ -23,17 +29,26 @@ type Grid = List<Int>
 
 const january: Grid = [1, 2, 3, 4, 10, 20, fill, 40, 100, 200, fill, 400, 7, 7, 7, 7, 8, 8, 8, 8]
 
-fn tile_of(grid: Grid, number: Int) -> List<u8> {
+fn Layout.number_at(self, at: Int) -> Int {
+  (row, column) = (at / @longitudes.size, at % @longitudes.size)
+  row / @tile_rows * @longitudes.size.ceil_div(@tile_columns) + column / @tile_columns
+}
+
+fn tile_of(grid: Grid, number: Int, layout: Layout = Layout {}) -> List<u8> {
   var cells = List<F32>()
   for at, value in grid {
-    if at / 12 * 2 + at % 4 / 3 == number { cells.push(F32(value)) }
+    if layout.number_at(at) == number { cells.push(F32(value)) }
   }
 
   encode_cells(cells)
 }
 
-// `grids` has January 2020 and February 2020.
+// The name of the month that comes `index` months after January 2020.
+fn month_name(index: Int) -> Text { "{2020 + index / 12}-{(index % 12 + 1).zero_pad(2)}" }
+
+// `grids` has a grid for each month from January 2020.
 shared type FakeArchive {
+  layout: Layout = Layout {},
   grids: List<Grid> = [january, january.map(value => if value == fill { 0 } else { value * 2 })],
   limit: Int = 3,  // requests a minute, as `command` says
   requests: List<Text> = [],
@@ -43,12 +58,18 @@ shared type FakeArchive {
 }
 
 fn FakeArchive.index(self) -> Text {
-  months =
-    @grids.map(grid => List.filled_by(4, number => checksums_of(tile_of(grid, number), block_size)))
+  var months = Map<Text, List<List<Checksum>>>()
+  for index, grid in @grids {
+    months[month_name(index)] = List.filled_by(
+      @layout.number_at(grid.size - 1) + 1,
+      number => checksums_of(tile_of(grid, number, @layout), block_size),
+    )
+  }
+
   """
-    \{"latitudes": {latitudes}, "longitudes": {longitudes}, "tile_rows": 3, "tile_columns": 3,
-    "block_size": {block_size}, "fill_value": {fill},
-    "months": \{"2020-01": {json.encode(months[0])}, "2020-02": {json.encode(months[1])}\}\}
+    \{"latitudes": {@layout.latitudes}, "longitudes": {@layout.longitudes},
+    "tile_rows": {@layout.tile_rows}, "tile_columns": {@layout.tile_columns},
+    "block_size": {block_size}, "fill_value": {fill}, "months": {json.encode(months)}\}
     """
 }
 
@@ -70,7 +91,9 @@ FakeArchive is Peers {
     match request.route {
       ["GET", "t2m", "index.json"] => FakeResponse { body: @index() }
       ["GET", "t2m", month, file] => {
-        tile = tile_of(@grids[if month == "2020-01" { 0 } else { 1 }], Int(file[0] - '0'))
+        index = List.filled_by(@grids.size, month_name).find(month) else panic("that's no month")
+        number = file.trim_suffix(".f32").to_int() else panic("that's no tile")
+        tile = tile_of(@grids[index], number, @layout)
         [some(first), some(last)] = range.trim_prefix("bytes=").split('-').map(end => end.to_int())
           else panic("a tile is asked for by range")
         FakeResponse {
@@ -151,38 +174,90 @@ type Value = Int where -300 <= it <= 300
 type Parallel = Int where -3 <= it <= 3
 type Meridian = Int where -4 <= it <= 8
 
-test "it matches a simple model" (
-  cells: [Value?; 20],
-  edges: (Parallel, Parallel, Meridian, Meridian),
-) {
-  (south, north) = (min(edges.0, edges.1) * 30, max(edges.0, edges.1) * 30)
-  (west, east) = (edges.2 * 45, edges.3 * 45)
-  var end = east
-  while end < west { end += 360 }
+data Area { south: Int, north: Int, west: Int, east: Int }
+
+// Works out a row of the table from the whole grid, knowing nothing of tiles.
+fn expect_plain_mean(row: [Str], layout: Layout, grid: Grid, area: Area) {
+  var end = area.east
+  while end < area.west { end += 360 }
 
   var weighted = 0.0, weights = 0.0, count = 0
-  for at, cell in cells {
-    (latitude, longitude) = (latitudes[at / 4], longitudes[at % 4])
-    is_inside =
-      south <= latitude <= north and [-360, 0, 360].any(turn => west <= longitude + turn <= end)
-    if is_inside and cell is some(value) {
+  for at, value in grid {
+    latitude = layout.latitudes[at / layout.longitudes.size]
+    longitude = layout.longitudes[at % layout.longitudes.size]
+    is_inside = area.south <= latitude <= area.north
+      and [-360, 0, 360, 720].any(turn => area.west <= longitude + turn <= end)
+    if is_inside and value != fill {
       weighted += F64(latitude).to_radians().cos() * F64(value)
       weights += F64(latitude).to_radians().cos()
       count += 1
     }
   }
 
-  Peers.grids[0] = cells.map(cell => Int(cell else fill))
+  expect row[3] == "{count}"
+  if count == 0 {
+    expect row[2] == ""
+  } else {
+    expect row[2].to_float() is some(mean) and (mean - weighted / weights).abs() < 2e-5
+  }
+}
+
+// Asks about every month that the archive has, and compares each row with the model's.
+fn expect_plain_means(areas: [Area]) {
+  (layout, grids) = (Peers.layout, Peers.grids)
+  var options = "--to {month_name(grids.size - 1)}"
+  for at, area in areas {
+    options.add(" --region r{at}={area.south},{area.north},{area.west},{area.east}")
+  }
+
   with_archive(() => {
-    run = run_command(command("--to 2020-01 --region a={south},{north},{west},{east}"))
-    row = run.stdout.lines()[1].split(',').list()
-    expect row[3] == "{count}"
-    if count == 0 {
-      expect row[2] == ""
-    } else {
-      expect row[2].to_float() is some(mean) and (mean - weighted / weights).abs() < 2e-5
+    run = run_command(command(options))
+    lines = run.stdout.lines()
+    expect lines.size == 1 + areas.size * grids.size
+    for number, line in lines[1..] {
+      (at, index, row) = (number / grids.size, number % grids.size, line.split(',').list())
+      expect row[0] == "r{at}" and row[1] == month_name(index)
+      expect_plain_mean(row, layout, grids[index], areas[at])
     }
+
+    // A second run finds every tile on disk, and only reads the index.
+    requests = Peers.requests.size
+    expect run_command(command(options)).stdout == run.stdout
+      and Peers.requests.size == requests + 1
   })
+}
+
+type Edges = (Parallel, Parallel, Meridian, Meridian)
+type TileSide = Int where 1 <= it <= 6
+
+test "it matches a simple model" (
+  cells: [Value?; 20],
+  first: Edges,
+  others: [Edges?; 5],
+  sides: (TileSide, TileSide),
+) {
+  Peers.layout = Layout { tile_rows: sides.0, tile_columns: sides.1 }
+  Peers.grids = [cells.map(cell => Int(cell else fill))]
+  expect_plain_means(([first] + others.filter_map(edges => edges)).map(edges => Area {
+    south: min(edges.0, edges.1) * 30,
+    north: max(edges.0, edges.1) * 30,
+    west: edges.2 * 45,
+    east: edges.3 * 45,
+  }))
+}
+
+test "each of many regions gets its own tile, and each of many months its own grid" {
+  (longitudes, months) = each((List.filled_by(60, column => column * 6 - 180), 1), ([0, 120], 14))
+  Peers.layout = Layout { latitudes: [-75, -40, -5, 30, 65, 90], longitudes, tile_columns: 1 }
+  Peers.grids = List.filled_by(months, month => List.filled_by(6 * longitudes.size, at => {
+    if (at + month) % 7 == 0 { fill } else { (at * 31 + month * 17) % 300 }
+  }))
+
+  expect_plain_means(longitudes.flat_map(longitude => [
+    Area { south: -90, north: -1, west: longitude, east: longitude },
+    Area { south: 0, north: 90, west: longitude, east: longitude },
+  ]))
+  expect Peers.requests.size == 2 + months * longitudes.size * 2
 }
 
 test "a month or a variable that the archive lacks is reported before any tile is fetched" {

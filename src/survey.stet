@@ -2,11 +2,12 @@
 // cells.
 import time { YearMonth }
 import ./archive { Archive, Setback, TileName, Unavailable }
-import ./cache { Cache }
+import ./cache { Cache, CachedTile }
 import ./catalogs { Catalog, InvalidIndex }
-import ./means { Sum }
+import ./means { Sum, Term }
 import ./regions { Region }
 import ./report { Row }
+import ./tiles { Tile }
 
 pub data Question { variable: Text, months: List<YearMonth>, regions: List<Region> }
 
@@ -28,6 +29,39 @@ fn read_catalog(edit source: Archive, question: Question) -> Catalog {
   catalog
 }
 
+spec fn tile_terms(catalog: Catalog, number: Int, region: Region, contents: [List<u8>]) -> [Term] {
+  tile = catalog.tiles.get(number) else return []
+  bytes = contents.get(number) else return []
+  tile.terms(region, catalog.fill_value, bytes)
+}
+
+// The terms of the region's cells in the first `count` tiles, if the tiles hold `contents`.
+spec fn region_terms(catalog: Catalog, region: Region, contents: [List<u8>], count: Int) -> [Term] {
+  range_list(0, count).flat_map(number => tile_terms(catalog, number, region, contents))
+}
+
+// Adds the tile's cells to the sum of each region that they lie in.
+fn add_tile(
+  tile: Tile,
+  cached: CachedTile,
+  fill_value: F32,
+  regions: [Region],
+  edit sums: List<Sum>,
+) {
+  require sums.size == regions.size
+
+  claim sums.size == regions.size
+  claim every contents: List<List<u8>> {
+    if succeeds and cache.holds(contents) and contents.get(cached.number) is some(bytes) {
+      every at, region in regions {
+        identical(sums[at].terms, (old sums)[at].terms + tile.terms(region, fill_value, bytes))
+      }
+    }
+  }
+
+  for at, region in regions { tile.add_cells(region, fill_value, edit sums[at], cached) }
+}
+
 // Returns a sum for each region.
 fn sum_month(
   edit source: Archive,
@@ -36,9 +70,35 @@ fn sum_month(
   question: Question,
   month: YearMonth,
 ) -> List<Sum> {
+  claim if succeeds { result.size == question.regions.size }
+
+  // Each region's sum has each of its cells in every tile once, and no others.
+  claim every contents: List<List<u8>> {
+    if succeeds and cache.holds(contents) and contents.size == catalog.tiles.size {
+      every at, region in question.regions {
+        identical(result[at].terms, region_terms(catalog, region, contents, catalog.tiles.size))
+      }
+    }
+  }
+
+  // The tiles are that month's, and each is checked against its own checksums.
+  claim before Cache.fetch(_, _, name, checksums) {
+    name.month == month
+      and catalog.months.get(month) is some(listed)
+      and listed.get(name.number) == checksums
+  }
+
   expected = catalog.months.get(month) else panic("read_catalog has checked the months")
   var sums = List.filled(question.regions.size, Sum.new())
   for number, tile in catalog.tiles {
+    invariant every contents: List<List<u8>> {
+      if cache.holds(contents) and contents.size == catalog.tiles.size {
+        every at, region in question.regions {
+          identical(sums[at].terms, region_terms(catalog, region, contents, number))
+        }
+      }
+    }
+
     if not question.regions.any(region => tile.overlaps(region)) { continue }
 
     name = TileName { variable: question.variable, month, number }
@@ -46,19 +106,24 @@ fn sum_month(
       fail NotSupplied { file: name.text(), reason }
     }
 
-    for at, region in question.regions {
-      tile.add_cells(region, catalog.fill_value, edit sums[at], cached)
-    }
+    add_tile(tile, cached, catalog.fill_value, question.regions, edit sums)
   }
 
   sums
 }
 
-// Returns a row for each region and month. Tiles are kept in `folder`.
-pub fn answer(edit source: Archive, folder: Path, question: Question) -> List<Row> {
-  kept = Cache.open(folder, question.variable)
-  catalog = read_catalog(edit source, question)
-  sums = question.months.map(month => sum_month(edit source, kept, catalog, question, month))
+// `sums` has a list for each month, with a sum for each region.
+fn to_rows(question: Question, sums: [List<Sum>]) -> List<Row> {
+  claim result.size == question.regions.size * question.months.size
+  claim every at, region in question.regions {
+    every index, month in question.months {
+      identical(result[at * question.months.size + index], Row {
+        region: region.name,
+        month,
+        sum: sums[index][at],
+      })
+    }
+  }
 
   var rows = List<Row>()
   for at, region in question.regions {
@@ -68,4 +133,34 @@ pub fn answer(edit source: Archive, folder: Path, question: Question) -> List<Ro
   }
 
   rows
+}
+
+spec fn was_summed(month: YearMonth, sums: [Sum]) -> Bool {
+  any sum_month(month: summed) returned found { summed == month and identical(found, sums) }
+}
+
+// Returns a row for each region and month. Tiles are kept in `folder`.
+pub fn answer(edit source: Archive, folder: Path, question: Question) -> List<Row> {
+  claim before sum_month(question: asked) { asked == question }
+
+  // Each month's rows come from that month's sums.
+  claim if succeeds {
+    last to_rows(asked, sums) returned rows
+      and asked == question
+      and identical(result, rows)
+      and sums.size == question.months.size
+      and every index, month in question.months { was_summed(month, sums[index]) }
+  }
+
+  kept = Cache.open(folder, question.variable)
+  catalog = read_catalog(edit source, question)
+  var sums = List<List<Sum>>()
+  for index, month in question.months {
+    invariant sums.size == index
+    invariant every done in 0..index { was_summed(question.months[done], sums[done]) }
+
+    sums.push(sum_month(edit source, kept, catalog, question, month))
+  }
+
+  to_rows(question, sums)
 }

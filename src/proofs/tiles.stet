@@ -16,6 +16,8 @@ proof fn no_terms_in_row(tile: Tile, row: Int, region: Region, fill_value: F32, 
 }
 
 pub proof fn no_terms_outside(tile: Tile, region: Region, fill_value: F32, bytes: [u8]) {
+  about tile.terms(region, fill_value, bytes)
+
   require not tile.overlaps(region)
 
   claim tile.terms(region, fill_value, bytes).size == 0
