@@ -25,6 +25,17 @@ fn to_degrees(coordinate: F64) -> Degrees? { Degrees.from_float(coordinate, :hal
 
 // A row that came twice would be counted twice.
 fn read_latitudes(coordinates: [F64]) -> List<Latitude> {
+  claim if succeeds {
+    result.size == coordinates.size
+      and every at, latitude in result { to_degrees(coordinates[at]) == latitude }
+  }
+
+  claim if succeeds {
+    every later in 0..result.size {
+      every at in 0..later { result[at] != result[later] }
+    }
+  }
+
   latitudes = coordinates.filter_map(coordinate => Latitude.of(try to_degrees(coordinate)))
   if latitudes.is_empty() or Set.of(latitudes).size < coordinates.size {
     fail InvalidIndex { reason: "it needs latitudes from -90 to 90, none of them twice" }
@@ -35,6 +46,17 @@ fn read_latitudes(coordinates: [F64]) -> List<Latitude> {
 
 // So would a column that came as both 0 and 360.
 fn read_longitudes(coordinates: [F64]) -> List<Longitude> {
+  claim if succeeds {
+    result.size == coordinates.size
+      and every at, longitude in result { to_degrees(coordinates[at]) == longitude }
+  }
+
+  claim if succeeds {
+    every later in 0..result.size {
+      every at in 0..later { angles.eastward(result[at], result[later]) != 0 }
+    }
+  }
+
   longitudes = coordinates.filter_map(coordinate => Longitude.of(try to_degrees(coordinate)))
   meridians = Set.of(longitudes.map(longitude => angles.eastward(0, longitude)))
   if longitudes.is_empty() or meridians.size < coordinates.size {
@@ -44,8 +66,56 @@ fn read_longitudes(coordinates: [F64]) -> List<Longitude> {
   longitudes
 }
 
+// True if the tiles have a cell at each point as often as these rows and columns cross there.
+spec fn has_same_cells(grid: [Tile], latitudes: [Latitude], longitudes: [Longitude]) -> Bool {
+  every point: (Latitude, Longitude) {
+    grid.sum(tile => tile.latitudes.count_of(point.0) * tile.longitudes.count_of(point.1))
+      == latitudes.count_of(point.0) * longitudes.count_of(point.1)
+  }
+}
+
+fn cut_band(latitudes: [Latitude], longitudes: [Longitude], width: Count) -> List<Tile> {
+  claim has_same_cells(result, latitudes, longitudes)
+
+  var band = List<Tile>(), left = 0
+  while left < longitudes.size {
+    right = min(left + width, longitudes.size)
+    band.push(Tile { latitudes, longitudes: longitudes[left..right] })
+    left = right
+  }
+
+  band
+}
+
 // The tiles go across the grid and then down it. Those on its last edges may be smaller.
+fn cut_grid(
+  latitudes: [Latitude],
+  longitudes: [Longitude],
+  height: Count,
+  width: Count,
+) -> List<Tile> {
+  // No cell is lost or repeated.
+  claim has_same_cells(result, latitudes, longitudes)
+
+  var grid = List<Tile>(), top = 0
+  while top < latitudes.size {
+    bottom = min(top + height, latitudes.size)
+    grid.append(cut_band(latitudes[top..bottom], longitudes, width))
+    top = bottom
+  }
+
+  grid
+}
+
 fn Index.tiles(self) -> List<Tile> {
+  claim if succeeds {
+    last read_latitudes(rows) returned latitudes
+      and identical(rows, @latitudes)
+      and last read_longitudes(columns) returned longitudes
+      and identical(columns, @longitudes)
+      and has_same_cells(result, latitudes, longitudes)
+  }
+
   latitudes = read_latitudes(@latitudes)
   longitudes = read_longitudes(@longitudes)
 
@@ -58,17 +128,16 @@ fn Index.tiles(self) -> List<Tile> {
     }
   }
 
-  var grid = List<Tile>()
-  for rows in latitudes.chunks(@tile_rows) {
-    for columns in longitudes.chunks(@tile_columns) {
-      grid.push(Tile { latitudes: rows, longitudes: columns })
-    }
-  }
-
-  grid
+  cut_grid(latitudes, longitudes, @tile_rows, @tile_columns)
 }
 
 pub fn parse(text: [u8]) -> Catalog {
+  claim if succeeds {
+    last Index.tiles(read) returned grid
+      and result.tiles == grid
+      and identical(result.fill_value, read.fill_value)
+  }
+
   index = json.decode<Index>(text) catch e { fail InvalidIndex { reason: "{e}" } }
   grid = index.tiles()
 

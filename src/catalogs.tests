@@ -22,6 +22,19 @@ test "the grid is cut into tiles, across and then down" {
     and listed.map(each_tile => each_tile.size) == [16, 8, 8, 4]
 }
 
+test "a quarter-degree grid's tiles are numbered and filled in the index's order" {
+  latitudes = read_latitudes(List.filled_by(721, row => 90.0 - F64(row) / 4.0))
+  longitudes = read_longitudes(List.filled_by(1440, column => F64(column) / 4.0))
+  (height, width) = each((721, 1440), (1000, 2000), (360, 7), (1, 720))
+
+  (grid, across) = (cut_grid(latitudes, longitudes, height, width), 1440.ceil_div(width))
+  expect grid.size == 721.ceil_div(height) * across
+  for number, tile in grid {
+    expect tile.latitudes == latitudes[number / across * height..].first_items(height)
+    expect tile.longitudes == longitudes[number % across * width..].first_items(width)
+  }
+}
+
 test "the fill value matches the cells' bits, with however many digits it's written" {
   catalog = parse(sample().replace("9.96921e36", each("9.96921e36", "9.969209968386869e+36")))
   expect catalog.fill_value.bits() == 0x7cf0_0000
