@@ -31,6 +31,10 @@ fn requested_pause(response: web.Response, limit: Limit, now: Moment) -> Duratio
     identical(asked, response) and longest == forever and (pause is none or result == pause)
   }
 
+  claim if response.status == 429 and web.Response.retry_after returned none {
+    result is some(pause) and pause >= limit.per
+  }
+
   // A date in Retry-After is on the archive's clock, which may not agree with ours.
   sent_at = time.parse_http(response.header("date") else "", now) else now
   if response.retry_after(sent_at, forever) is some(pause) { return pause }

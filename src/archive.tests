@@ -13,8 +13,8 @@ fn read_indexes(edit source: Archive, count: Int) {
 }
 
 // Returns how many seconds the program lets pass after this reply.
-fn seconds_after(take first: List<Step>) -> Int {
-  heard = play([first, ok()], source => read_indexes(edit source, 1))
+fn seconds_after(take first: List<Step>, limit: Limit = Limit { requests: 100, per: 1m }) -> Int {
+  heard = play([first, ok()], limit, source => read_indexes(edit source, 1))
   expect heard.all(request => request.path == "/t2m/index.json")
   (heard[1].at - heard[0].at).seconds()
 }
@@ -38,6 +38,7 @@ test "a retry delay is obeyed even if the rest of its reply is lost" {
 
 test "a throttle that names no delay is given a whole window" {
   expect seconds_after(reply(429, [each("x-none: 1", "retry-after: soon")], "")) == 61
+  expect seconds_after(reply(429, [], ""), pace.daily_limit) == 86_401
 }
 
 test "a delay that comes with a success holds back the next request" {
