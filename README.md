@@ -49,20 +49,39 @@ smaller, and so may a tile's last block.
 
 ## How sure it is
 
-Proved:
-- Every latitude has a weight above zero. That the weight is the cosine is only tested.
-- Adding a missing cell to a mean changes nothing. Any other is counted once, with the same weight in
-  the sum and in the total. With no cells there's no mean, and its place in the table is empty.
-  Choosing a region's tiles and cells, and reading their values, is only tested.
-- A requested range lies within its tile and overlaps no verified block. Only blocks that passed the
-  checksum test are written, each in its own place, and a download succeeds only once every block is
-  verified. The checksum test itself, finding what's already on disk, and writing the Range header
+Proved, for any size of grid, limit or delay:
+- **Weights.** Every latitude has a weight above zero. That the weight is the cosine is only tested.
+- **Means.** A missing cell changes nothing. Any other is counted once, with the same weight in the sum
+  and in the total. With no cells there's no mean, and its place in the table is empty.
+- **Cells.** The tiles have each cell of the index's grid once. Each row's sum has exactly the cells
+  that are in its region's box, from all of that month's tiles, each with the value that the tile holds
+  and its own latitude's weight. Reading the options and the index's JSON, the order of the tiles and
+  of their checksums, the files' names and writing the CSV are only tested.
+- **What's on disk.** A block that's found there is trusted if and only if it has the archive's SHA-256.
+- **Downloads.** A requested range lies within its tile and overlaps no verified block. A block is
+  written if and only if it has arrived with the right SHA-256, and in its own place. A tile is only
+  used once every block is verified. Writing the Range header, and that a download gets to its end,
   are only tested.
-- Every request first waits until the limiter has room and no retry delay is running, and is reported
-  to the limiter afterward. That the limiter's count and delays are right, within a run and from one
-  run to the next, is only tested.
+- **The limit.** A request is sent only when fewer than the limit's number were counted in the period
+  before, and every request is counted. It's saved before it's sent, along with each earlier one that's
+  still within the period, and a run counts all those that it reads from the history.
+- **Retry delays.** The whole delay that's read from a reply is kept and saved, and no request is sent
+  until it's over, or until one that was read from the history is. A 429 that names none gets a whole
+  period. Reading the header is only tested.
+
+The proofs about the limit and delays are each about one run, and take for granted that its monotonic
+clock never goes back. That the next run finds the same history and reads it back, that runs take turns,
+that `--limit` and `--per` reach the limiter, and that it doesn't wait too long, are only tested.
+
+The proofs about tiles take for granted that a file holds what was written to it, and that nobody else
+changes it during a run. The compiler checks that a tile isn't used after the cache's lock is released.
+That the lock keeps other runs out is only tested, and it doesn't stop a program that ignores it.
+
+Checked at run time: that the index has one checksum for each block, and that no request is counted
+while the limiter is full.
 
 Tested, against simulated archives and over a real socket: a resumed tile equals a fresh one, no
 window has too many requests, and retry delays are obeyed. The tests include short, broken and
 damaged answers, kills, power cuts, failing disks and runs at the same time, and compare the means
-with a plain calculation. It hasn't been run against a real archive.
+with a plain calculation. They go up to 10,000 requests a day, delays of years, a tile of 1,100 blocks
+and 120 regions. It hasn't been run against a real archive.
