@@ -374,6 +374,7 @@ test "runs with their own state folders don't fetch the same tile twice" {
 }
 
 test "a run that shares only the cache can't change a tile between its check and its use" {
+  run_as_written()  // Shorter tests try this command with damaged input.
   Peers.limit = 9
   with_archive(() => {
     expect_north_to_finish()

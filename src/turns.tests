@@ -72,6 +72,19 @@ test "the history keeps a whole day's requests, from one run to the next" {
   expect hours_waited == [0, 0, 4]
 }
 
+test "runs that start together take turns, in whatever order" {
+  start = Clock.monotonic()
+  times = simulate(only: [], () => tasks.map_index(3, _ => {
+    var turns = open_turns()
+    turns.begin()
+    sent = Clock.monotonic() - start
+    turns.finish(none)
+    sent
+  }))
+
+  expect pace.busiest_window(times, 1m) == 1
+}
+
 test "a damaged history isn't taken for an empty one" {
   make_request(takes: 0s)
   io.save("state/archive.json", "\{")
