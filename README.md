@@ -58,10 +58,9 @@ Proved, for any size of grid, limit or delay:
   and its own latitude's weight. Reading the options and the index's JSON, the order of the tiles and
   of their checksums, the files' names and writing the CSV are only tested.
 - **What's on disk.** A block that's found there is trusted if and only if it has the archive's SHA-256.
-- **Downloads.** A requested range lies within its tile and overlaps no verified block. A block is
-  written if and only if it has arrived with the right SHA-256, and in its own place. A tile is only
-  used once every block is verified. Writing the Range header, and that a download gets to its end,
-  are only tested.
+- **Downloads.** A requested range lies within its tile and overlaps no verified block. Only blocks with
+  the right SHA-256 are written, each in its own place. A tile is only used once every block was found
+  on disk or written. Writing the Range header, and that a download gets to its end, are only tested.
 - **The limit.** A request is sent only when fewer than the limit's number were counted in the period
   before, and every request is counted. It's saved before it's sent, along with each earlier one that's
   still within the period, and a run counts all those that it reads from the history.

@@ -16,6 +16,10 @@ pub data NotSupplied { file: Text, reason: Text }
 
 // A month that's absent is noticed now, before any of the limit is spent on tiles.
 fn read_catalog(edit source: Archive, question: Question) -> Catalog {
+  claim if succeeds {
+    last catalogs.parse returned parsed and identical(result, parsed)
+  }
+
   file = "{question.variable}/index.json"
   catalog = catalogs.parse(source.index(question.variable)) catch Unavailable { reason }
       | InvalidIndex { reason } {
@@ -141,7 +145,9 @@ spec fn was_summed(month: YearMonth, sums: [Sum]) -> Bool {
 
 // Returns a row for each region and month. Tiles are kept in `folder`.
 pub fn answer(edit source: Archive, folder: Path, question: Question) -> List<Row> {
-  claim before sum_month(question: asked) { asked == question }
+  claim before sum_month(catalog: used, question: asked) {
+    asked == question and last read_catalog returned catalog and identical(used, catalog)
+  }
 
   // Each month's rows come from that month's sums.
   claim if succeeds {
