@@ -73,16 +73,17 @@ test "the history keeps a whole day's requests, from one run to the next" {
 }
 
 test "runs that start together take turns, in whatever order" {
-  start = Clock.monotonic()
+  // The period is short, since a run that waits for the lock keeps trying it.
+  (limit, start) = (Limit { requests: 1, per: 20ms }, Clock.monotonic())
   times = simulate(only: [], () => tasks.map_index(3, _ => {
-    var turns = open_turns()
+    var turns = Turns.open("state", "archive", limit)
     turns.begin()
     sent = Clock.monotonic() - start
     turns.finish(none)
     sent
   }))
 
-  expect pace.busiest_window(times, 1m) == 1
+  expect pace.busiest_window(times, limit.per) == 1
 }
 
 test "a damaged history isn't taken for an empty one" {
