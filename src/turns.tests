@@ -2,8 +2,10 @@ import system { FakeDisk }
 
 with Fs, Disk, FileInfo, FileControl = FakeDisk.new()
 
-fn open_turns(host: Str = "archive") -> Turns {
-  Turns.open("state", host, Limit { requests: 1, per: 1m })
+const one_a_minute = Limit { requests: 1, per: 1m }
+
+fn open_turns(host: Str = "archive", limit: Limit = one_a_minute) -> Turns {
+  Turns.open("state", host, limit)
 }
 
 // Starts a new run, and returns how many seconds it waits for its first turn.
@@ -14,8 +16,8 @@ fn first_wait(host: Str = "archive") -> Int {
   (Clock.monotonic() - start).round_up(10ms).seconds()
 }
 
-fn make_request(takes: Duration, pause: Duration? = none) {
-  var turns = open_turns()
+fn make_request(takes: Duration, pause: Duration? = none, limit: Limit = one_a_minute) {
+  var turns = open_turns(limit: limit)
   turns.begin()
   _ = tasks.sleep(takes)
   turns.finish(pause)
@@ -70,6 +72,17 @@ test "the history keeps a whole day's requests, from one run to the next" {
   }
 
   expect hours_waited == [0, 0, 4]
+}
+
+test "a run with a shorter period doesn't erase the requests that a longer one still counts" {
+  (hourly, start) = (Limit { requests: 3, per: 1h }, Clock.monotonic())
+  for _ in 0..3 { make_request(takes: 0s, limit: hourly) }
+
+  _ = tasks.sleep(2m)
+  make_request(takes: 0s)
+
+  make_request(takes: 0s, limit: hourly)
+  expect (Clock.monotonic() - start).seconds() == 3601
 }
 
 test "runs that start together take turns, in whatever order" {
