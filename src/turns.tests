@@ -1,4 +1,5 @@
 import system { FakeDisk }
+import ./pace { Period }
 
 with Fs, Disk, FileInfo, FileControl = FakeDisk.new()
 
@@ -83,6 +84,32 @@ test "a run with a shorter period doesn't erase the requests that a longer one s
 
   make_request(takes: 0s, limit: hourly)
   expect (Clock.monotonic() - start).seconds() == 3601
+}
+
+type FewRequests = Int where 1 <= it <= 3
+type Minutes = Int where 0 <= it <= 5
+
+// `archive` chooses one of the test's limits. A run that's killed never finishes its request.
+data Run { archive: FewRequests, minutes_idle: Minutes, is_killed: Bool }
+
+test "archives on one host each get no more than their limit, however their runs alternate" (
+  requests: [FewRequests; 3],
+  runs: [Run; 12],
+) {
+  periods: List<Period> = [1m, 10m, 1h]
+  var times = List.filled(3, List<Duration>()), start = Clock.monotonic()
+  for run in runs {
+    _ = tasks.sleep(1m * run.minutes_idle)
+    at = run.archive - 1
+    var turns = open_turns(limit: Limit { requests: requests[at], per: periods[at] })
+    turns.begin()
+    times[at].push(Clock.monotonic() - start)
+    if not run.is_killed { turns.finish(none) }
+  }
+
+  for at, period in periods {
+    expect pace.busiest_window(times[at], period) <= requests[at]
+  }
 }
 
 test "runs that start together take turns, in whatever order" {
