@@ -34,8 +34,9 @@
   plus a tenth of it, or plus a second if that's less.
 - The limit is kept for each host name, in any case and with or without a final dot, among the runs
   that share a state folder. Such runs take turns, as do runs for one variable in one cache. From one
-  run to the next it relies on the computer's date, and on `--per` not growing, since older requests
-  are forgotten.
+  run to the next it relies on the computer's date.
+- Archives on one host count each other's requests, which are remembered for the longest `--per` that
+  any run has given for that host. A run with a longer one than that can't count older requests.
 - A retry delay is obeyed however long it is, by later runs too, though the HTTP library reads one of
   over 31 years as 31 years. A later run can't know of a delay that wasn't saved, because the run was
   killed while that reply was still arriving or the disk failed. A 429 that names none is given a

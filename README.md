@@ -63,7 +63,7 @@ Proved, for any size of grid, limit or delay:
   on disk or written. Writing the Range header, and that a download gets to its end, are only tested.
 - **The limit.** A request is sent only when fewer than the limit's number were counted in the period
   before, and every request is counted. It's saved before it's sent, along with each earlier one that's
-  still within the period, and a run counts all those that it reads from the history.
+  still within this run's period or the longest in the history, and a run counts all those that it reads.
 - **Retry delays.** The whole delay that's read from a reply is kept and saved, and no request is sent
   until it's over, or until one that was read from the history is. A 429 that names none gets a whole
   period. Reading the header is only tested.

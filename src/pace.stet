@@ -1,6 +1,7 @@
 // Decides when the archive may be sent another request.
 import json { Json }
 import rate_limit { Window, WindowLimit }
+import time
 
 // These are the bounds of `rate_limit`, less some room for the margin.
 pub type Requests = Int where 1 <= it <= 0x7fff_ffff
@@ -16,7 +17,12 @@ fn Limit.for_window(self) -> WindowLimit {
 }
 
 // What one run leaves for the next, since the archive doesn't forget when a run ends.
-pub data History { requests: List<Moment> = [], paused_until: Moment? = none }
+// Runs may have different limits, so `kept_for` is the longest that any has counted a request.
+pub data History {
+  requests: List<Moment> = [],
+  paused_until: Moment? = none,
+  kept_for: time.Milliseconds = 0s,
+}
 
 pub History is Json { is_saved = true }
 

@@ -54,6 +54,7 @@ pub fn Turns.open(folder: Path, host: Str, limit: Limit) -> Turns {
       and last Clock.now returned date
       and last Clock.monotonic returned now
       and result.history.requests == saved.requests.map(made => min(made, date))
+      and result.history.kept_for == saved.kept_for
       and result.pace.counted == saved.requests.map(made => now - max(date - made, 0s))
       and if saved.paused_until is some(end) { result.pace.paused_until == now + (end - date) }
   }
@@ -71,8 +72,8 @@ pub fn Turns.open(folder: Path, host: Str, limit: Limit) -> Turns {
   Turns { file, pace: resumed, history, lock: held }
 }
 
-spec fn Turns.recent_requests(self, date: Moment) -> [Moment] {
-  @history.requests.filter(made => date - made <= @pace.limit.per)
+spec fn Turns.recent_requests(self, date: Moment, age: Duration) -> [Moment] {
+  @history.requests.filter(made => date - made < age)
 }
 
 // Returns once a request may be sent. Call `finish` when it has been answered or given up.
@@ -85,13 +86,18 @@ pub fn Turns.begin(edit self) {
 
   claim identical(@pace, old @pace) and @file == old @file
 
-  // This request is saved, along with every earlier one that's still within the period.
+  // This request is saved, along with every earlier one that's still within the period of this run
+  // or of any before it.
+  claim @history.kept_for >= old @history.kept_for
   claim if succeeds {
     last save_history(file, saved) returned _
       and file == @file
+      and saved.kept_for == @history.kept_for
+      and saved.kept_for > @pace.limit.per
       and any Clock.now returned date {
-        saved.requests == @history.requests + [date + longest_request]
-          and @recent_requests(date) == (old self).recent_requests(date)
+        saved.requests
+            == (old self).recent_requests(date, saved.kept_for) + [date + longest_request]
+          and @history.requests == (old self).recent_requests(date, saved.kept_for)
       }
   }
 
@@ -106,16 +112,23 @@ pub fn Turns.begin(edit self) {
   // The request is saved before it's sent, in case this run is killed. The next run then can't know
   // when it arrived, so it's given the latest date possible.
   date = Clock.now()
-  counted_for = @pace.limit.counted_for()
-  @history = History { requests: @history.requests.filter(made => date - made < counted_for) }
-  prove @recent_requests(date) == (old self).recent_requests(date)
-  save_history(@file, History { requests: @history.requests + [date + longest_request] })
+  kept_for = max(@history.kept_for, @pace.limit.counted_for())
+  @history = History {
+    requests: @history.requests.filter(made => date - made < kept_for),
+    kept_for,
+  }
+
+  save_history(@file, History {
+    ..@history,
+    requests: @history.requests + [date + longest_request],
+  })
 }
 
 // The archive counts a request when it arrives. Counting it only now, when it has certainly done
 // so, means that no delay in the network can bunch requests together.
 pub fn Turns.finish(edit self, pause: Duration?) {
   claim @pace.limit == old @pace.limit and @file == old @file
+  claim @history.kept_for == old @history.kept_for
 
   // The request is counted and the whole pause is kept, for this run and for later ones.
   claim any Clock.monotonic returned now {

@@ -126,6 +126,12 @@ test "runs that start together take turns, in whatever order" {
   expect pace.busiest_window(times, limit.per) == 1
 }
 
+test "a history that doesn't say how long to keep its requests is still read" {
+  io.make_folders("state")
+  io.save("state/archive.json", "\{\"requests\": [\"{Clock.now()}\"]\}")
+  expect first_wait() == 61
+}
+
 test "a damaged history isn't taken for an empty one" {
   make_request(takes: 0s)
   io.save("state/archive.json", "\{")
