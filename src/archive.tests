@@ -24,6 +24,11 @@ test "a retry delay is obeyed, however long it is" {
   expect seconds_after(reply(each(429, 503), ["retry-after: {seconds}"], "")) == seconds
 }
 
+test "a reply's second retry delay is obeyed too" {
+  first = each("retry-after: 2", "retry-after: soon")
+  expect seconds_after(reply(503, [first, "retry-after: 300"], "")) == 300
+}
+
 test "a retry date is read by the archive's clock" {
   headers: [Str] = [
     "date: Sun, 06 Nov 1994 08:49:00 GMT",
