@@ -29,6 +29,33 @@ test "a reply's second retry delay is obeyed too" {
   expect seconds_after(reply(503, [first, "retry-after: 300"], "")) == 300
 }
 
+type Wait = Int where 2 <= it <= 1_000_000
+type Delay = seconds(Wait) | date(Wait) | nonsense
+
+test "the next request waits for the longest delay that a reply names, in whatever form" (
+  wait: Wait,
+  others: [Delay?; 3],
+  is_throttle: Bool,
+) {
+  var delays = others.filter_map(delay => delay)
+  delays.insert(wait % (delays.size + 1), :seconds(wait))
+
+  sent_at = Moment.epoch() + 1000h
+  var headers: List<Text> = ["date: {time.format_http(sent_at)}"], longest = 0
+  for delay in delays {
+    headers.push(match delay {
+      :seconds(seconds) => "retry-after: {seconds}"
+      :date(seconds) => "Retry-After: {time.format_http(sent_at + 1s * seconds)}"
+      :nonsense => "retry-after: soon"
+    })
+
+    if delay is :seconds(seconds) | :date(seconds) { longest = max(longest, seconds) }
+  }
+
+  status = if is_throttle { 429 } else { 503 }
+  expect seconds_after(reply(status, headers.map(header => header[..]), "")) == longest
+}
+
 test "a retry date is read by the archive's clock" {
   headers: [Str] = [
     "date: Sun, 06 Nov 1994 08:49:00 GMT",
