@@ -25,19 +25,30 @@ pub fn Archive.new(site: web.Site, limit: Limit, take turns: Turns) -> Archive {
   Archive { api: web.Client { site, timeout: patience }, limit, turns }
 }
 
+// A date in Retry-After is on the archive's clock, which may not agree with ours.
+fn sent_at(response: web.Response, now: Moment) -> Moment {
+  time.parse_http(response.header("date") else "", now) else now
+}
+
 // Returns how long the archive has asked to be left alone, however long that is.
 fn requested_pause(response: web.Response, limit: Limit, now: Moment) -> Duration? {
-  claim any web.Response.retry_after(asked, _, longest) returned pause {
-    identical(asked, response) and longest == forever and (pause is none or result == pause)
+  // A proxy may add a delay of its own, and each has to be obeyed.
+  claim every value in response.headers.all("retry-after") {
+    if time.parse_retry_after(value, sent_at(response, now), forever) is some(delay) {
+      result is some(pause) and pause >= delay
+    }
   }
 
-  claim if response.status == 429 and web.Response.retry_after returned none {
-    result is some(pause) and pause >= limit.per
+  claim if response.status == 429 {
+    result is some(pause)
+      and (pause >= limit.per or any value in response.headers.all("retry-after") {
+        time.parse_retry_after(value, sent_at(response, now), forever) == pause
+      })
   }
 
-  // A date in Retry-After is on the archive's clock, which may not agree with ours.
-  sent_at = time.parse_http(response.header("date") else "", now) else now
-  if response.retry_after(sent_at, forever) is some(pause) { return pause }
+  delays = response.headers.all("retry-after")
+    .filter_map(value => time.parse_retry_after(value, sent_at(response, now), forever))
+  if delays.max() is some(longest) { return longest }
 
   // It has counted requests that we don't know of, and after one window those have all expired.
   if response.status == 429 { limit.counted_for() } else { none }
