@@ -73,6 +73,10 @@ test "a throttle that names no delay is given a whole window" {
   expect seconds_after(reply(429, [], ""), pace.daily_limit) == 86_401
 }
 
+test "a throttle whose headers are too many to read is given a whole window" {
+  expect seconds_after(reply(429, List.filled(50_000, "x: 1"[..]), "")) == 61
+}
+
 test "a delay that comes with a success holds back the next request" {
   heard =
     play([reply(200, ["retry-after: 30"], "index"), ok()], source => read_indexes(edit source, 2))
