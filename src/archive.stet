@@ -77,6 +77,13 @@ fn Archive.request(edit self, path: Url, range: ByteRange?) -> web.Call {
     every requested_pause returned asked { pause == asked }
   }
 
+  // A throttle is never passed over, however little of it could be read.
+  claim before Turns.finish(_, pause) {
+    every web.Client.open failed failure {
+      if failure.status() == 429 { pause is not none }
+    }
+  }
+
   // On a connection that's kept open, the client would resend a lost request without counting it.
   var headers: List<(Str, Str)> = [("connection", "close")]
   range_header = range.map(wanted => "bytes={wanted.start}-{wanted.end - 1}")
