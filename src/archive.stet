@@ -94,6 +94,8 @@ fn Archive.request(edit self, path: Url, range: ByteRange?) -> web.Call {
   call = @api.open(path, request) catch failure {
     pause = if failure is :response(response) {
       requested_pause(response, @limit, Clock.now())
+    } else if failure.status() is some(status) {
+      requested_pause(web.Response { status }, @limit, Clock.now())  // Its headers are lost.
     } else {
       none
     }
