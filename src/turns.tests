@@ -54,6 +54,20 @@ test "a pause outlasts the run that was told of it, and doesn't hold up another 
   expect (Clock.monotonic() - start).seconds() == pause.seconds()
 }
 
+test "a pause that couldn't be saved isn't cut short by the next run" {
+  start = Clock.monotonic()
+  var turns = open_turns()
+  turns.begin()
+
+  Fs.free_bytes = 0
+  expect turns.finish(2h) fails io.Error { reason: :full, .. }
+  _ = take turns
+
+  Fs.free_bytes = 1_000_000
+  _ = first_wait()
+  expect Clock.monotonic() - start >= 2h
+}
+
 test "the history keeps only the requests that still count" {
   for _ in 0..5 { make_request(takes: 1s) }
   expect read_history("state/archive.json").requests.size == 1
