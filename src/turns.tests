@@ -1,3 +1,4 @@
+import sim
 import system { FakeDisk }
 import ./pace { Period }
 
@@ -66,6 +67,22 @@ test "a pause that couldn't be saved isn't cut short by the next run" {
   Fs.free_bytes = 1_000_000
   _ = first_wait()
   expect Clock.monotonic() - start >= 2h
+}
+
+test "however the disk fails, no run gets a turn during a pause" {
+  var quiet_until = Clock.monotonic()
+  simulate(only: [:error], () => {
+    {
+      var turns = open_turns()
+      turns.begin()
+      quiet_until = Clock.monotonic() + 2h
+      turns.finish(2h)
+    } catch _ {}  // It may fail, but the pause still has to be kept.
+  })
+
+  Disk.restart(Sim.below(9))
+  _ = first_wait()
+  expect Clock.monotonic() >= quiet_until
 }
 
 test "the history keeps only the requests that still count" {
