@@ -38,9 +38,10 @@
 - Archives on one host count each other's requests, which are remembered for the longest `--per` that
   any run has given for that host. A run with a longer one than that can't count older requests.
 - A retry delay is obeyed however long it is, by later runs too, though the HTTP library reads one of
-  over 31 years as 31 years. A later run can't know of a delay that wasn't saved, because the run was
-  killed while that reply was still arriving or the disk failed. If a reply has several Retry-After
-  headers, the longest counts. A 429 that names none is given a whole period.
+  over 31 years as 31 years. If it can't be saved, the run says so and waits it out before it fails.
+  A later run can't know of a delay if the run was killed then, or while the reply was still arriving.
+- If a reply has several Retry-After headers, the longest counts. A 429 that names no delay that can be
+  read is given a whole period.
 - After a 408, 425, 429 or 5xx, a minute's silence, a broken connection or a wrong checksum, it tries
   again. It gives up on a file at the eighth such failure since a block was last verified.
 - Redirects aren't followed.

@@ -153,5 +153,13 @@ pub fn Turns.finish(edit self, pause: Duration?) {
     @history.paused_until = date + length
   }
 
-  save_history(@file, @history)
+  save_history(@file, @history) catch e {
+    // A later run couldn't know of the pause, so this one keeps the lock until it's over.
+    if pause is some(length) {
+      Log.line("tilefetch: waiting {length} as the archive asked, since that can't be saved: {e}")
+      _ = tasks.sleep(length)
+    }
+
+    fail e
+  }
 }
