@@ -421,6 +421,26 @@ test "the limit is shared however the host's name is spelled" {
   })
 }
 
+test "the limit is shared however the host's address is spelled" {
+  (one, other) = each(
+    ("[::1]", "[0:0::0001]"),
+    ("[::ffff:127.0.0.1]", "[::FFFF:7f00:1]"),
+    ("127.0.0.1", "[::ffff:127.0.0.1]"),
+  )
+  with_archive(() => {
+    // The fake doesn't listen on IPv6, but a request counts even if it's refused.
+    hourly = north().replace("--limit 3 --per 1m", "--limit 1 --per 1h")
+    first = start_command(hourly.replace("127.0.0.1", one))
+    wait(1m)
+    first.signal(:kill)
+
+    second = start_command(hourly.replace("127.0.0.1", other))
+    wait(1m)
+    second.signal(:kill)
+    expect second.stderr() == "tilefetch: waiting 3541s until the archive allows another request\n"
+  })
+}
+
 test "without XDG_STATE_HOME the history is in the home folder, and damage to it stops the run" {
   with_archive(() => {
     arguments = "XDG_STATE_HOME= HOME=/home/ann {north()}"
