@@ -32,9 +32,9 @@
   that had only partly arrived when a run ended is fetched again from its start.
 - Requests are made one at a time. Each counts from when it was answered or given up, for the period
   plus a tenth of it, or plus a second if that's less.
-- The limit is kept for each host name, in any case and with or without a final dot, among the runs
-  that share a state folder. Such runs take turns, as do runs for one variable in one cache. From one
-  run to the next it relies on the computer's date.
+- The limit is kept for each host name, in any case and with or without a final dot, or IP address,
+  however it's written, among the runs that share a state folder. Such runs take turns, as do runs for
+  one variable in one cache. From one run to the next it relies on the computer's date.
 - Archives on one host count each other's requests, which are remembered for the longest `--per` that
   any run has given for that host. A run with a longer one than that can't count older requests.
 - A retry delay is obeyed however long it is, by later runs too, though the HTTP library reads one of

@@ -1,4 +1,5 @@
 // tilefetch: regional monthly means from a reanalysis archive. README.md shows how to run it.
+import addr
 import cli
 import io
 import settings
@@ -59,13 +60,17 @@ fn state_folder() -> Path {
     else fail settings.invalid("HOME", "it isn't set")
 }
 
+// Archive.example and archive.example. are one host, as are ::1 and 0:0::1, and so have one
+// history.
+fn canonical_host(host: Str) -> Text {
+  name = host.trim_suffix(".")
+  if addr.parse(name) is some(address) { "{address.unmapped()}" } else { name.lower_ascii() }
+}
+
 fn connect(url: Url?, limit: Limit) -> Archive {
   site = web.site(url else fail BadAddress {}) catch _ { fail BadAddress {} }
   destination = site.destination() else fail BadAddress {}
-
-  // Archive.example and archive.example. are one host, and so have one history.
-  host = destination.host.trim_suffix(".").lower_ascii()
-  Archive.new(site, limit, Turns.open(state_folder(), host, limit))
+  Archive.new(site, limit, Turns.open(state_folder(), canonical_host(destination.host), limit))
 }
 
 fn run(options: Options) {

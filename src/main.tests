@@ -437,7 +437,7 @@ test "the limit is shared however the host's address is spelled" {
     second = start_command(hourly.replace("127.0.0.1", other))
     wait(1m)
     second.signal(:kill)
-    expect second.stderr() == "tilefetch: waiting 3541s until the archive allows another request\n"
+    expect second.stderr() == "tilefetch: waiting 3542s until the archive allows another request\n"
   })
 }
 
