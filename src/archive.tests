@@ -2,7 +2,7 @@ import client
 import fake_net
 import system { FakeDisk }
 import test_peers { Step }
-import ./scripted_archive { Heard, cut_reply, play, reply }
+import ./scripted_archive { Heard, cut_reply, play, reply, unmeasured_reply }
 
 with fake_net, Http = client.new_pool(quiet: true), Fs, Disk, FileInfo, FileControl = FakeDisk.new()
 
@@ -101,6 +101,16 @@ test "failed, lost and slow requests all count against the limit" {
   requests = each(1, 2, 3)
   heard = play(replies, Limit { requests, per: 5m }, source => read_indexes(edit source, 5))
   expect pace.busiest_window(heard.map(request => request.at), 5m) == requests
+}
+
+const small_index: Str = `{"latitudes": [90, -1.5e1], "name": "t2m", "months": {}}`
+
+fn expect_whole_index(replies: [List<Step>]) {
+  _ = play(replies, source => { expect source.index("t2m") == small_index.bytes })
+}
+
+test "an index that has no length and breaks off is asked for again" {
+  expect_whole_index([unmeasured_reply(small_index[..20]), unmeasured_reply(small_index)])
 }
 
 test "a refusal or a redirect isn't tried again" {

@@ -25,6 +25,11 @@ pub fn cut_reply(
   [test_peers.send(after_ms, "{head}\r\n{body[..sent]}"), Step { action: :close }]
 }
 
+// A 200 that gives no length, so only the connection's closing marks its end.
+pub fn unmeasured_reply(body: Str) -> List<Step> {
+  [test_peers.send(0, "HTTP/1.1 200 Scripted\r\n\r\n{body}"), Step { action: :close }]
+}
+
 // Runs `program` against an archive that gives these replies in order, and expects it to use them
 // all.
 pub fn play(
