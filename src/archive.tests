@@ -113,6 +113,17 @@ test "an index that has no length and breaks off is asked for again" {
   expect_whole_index([unmeasured_reply(small_index[..20]), unmeasured_reply(small_index)])
 }
 
+test "wherever an index is cut, and however its end is marked, only a whole one is returned" {
+  sent = each(0..small_index.size)
+  chunk = "{small_index.size.hex(2)}\r\n{small_index[..sent]}"
+  cut = each(
+    cut_reply(200, [], small_index, sent),
+    unmeasured_reply(small_index[..sent]),
+    unmeasured_reply(chunk, ["transfer-encoding: chunked"]),
+  )
+  expect_whole_index([cut, unmeasured_reply(small_index)])
+}
+
 test "a refusal or a redirect isn't tried again" {
   status = each(302, 403, 404)
   _ = play([reply(status, ["location: /elsewhere"], "")], source => {

@@ -20,14 +20,19 @@ pub fn cut_reply(
   sent: Size,
   after_ms: Int = 0,
 ) -> List<Step> {
-  var head = "HTTP/1.1 {status} Scripted\r\ncontent-length: {body.size}\r\n"
-  for header in headers { head.add("{header}\r\n") }
-  [test_peers.send(after_ms, "{head}\r\n{body[..sent]}"), Step { action: :close }]
+  length = "content-length: {body.size}"
+  send_and_close(status, [length[..]] + headers, body[..sent], after_ms)
 }
 
-// A 200 that gives no length, so only the connection's closing marks its end.
-pub fn unmeasured_reply(body: Str) -> List<Step> {
-  [test_peers.send(0, "HTTP/1.1 200 Scripted\r\n\r\n{body}"), Step { action: :close }]
+// A 200 that gives no length. Unless `headers` say otherwise, it ends when the connection closes.
+pub fn unmeasured_reply(body: Str, headers: [Str] = []) -> List<Step> {
+  send_and_close(200, headers, body, 0)
+}
+
+fn send_and_close(status: Int, headers: [Str], body: Str, after_ms: Int) -> List<Step> {
+  var head = "HTTP/1.1 {status} Scripted\r\n"
+  for header in headers { head.add("{header}\r\n") }
+  [test_peers.send(after_ms, "{head}\r\n{body}"), Step { action: :close }]
 }
 
 // Runs `program` against an archive that gives these replies in order, and expects it to use them
