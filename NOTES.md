@@ -44,5 +44,6 @@
   read is given a whole period.
 - After a 408, 425, 429 or 5xx, a minute's silence, a broken connection or a wrong checksum, it tries
   again. It gives up on a file at the eighth such failure since a block was last verified.
+- An index that comes with no length and isn't JSON is taken for a broken connection.
 - Redirects aren't followed.
 - A damaged history of requests stops the run, rather than being taken for an empty one.

@@ -1,5 +1,6 @@
 // The archive's HTTP interface. Every request goes through `Archive.request`, which waits its turn.
 import backoff { Backoff }
+import json
 import system
 import time { YearMonth }
 import web
@@ -125,6 +126,12 @@ pub fn back_off(edit retries: Backoff, setback: Setback) {
 fn Archive.read_index(edit self, variable: Str) -> List<u8> {
   var call = @request("/{variable}/index.json", none), index = List<u8>(), piece = List<u8>()
   while read_piece(edit call, edit piece) { index.extend(piece) }
+
+  // If the archive gave no length, only the JSON can show that the connection broke.
+  if call.response.maybe_truncated {
+    _ = json.parse(index) catch e { fail Setback { reason: "{e}" } }
+  }
+
   index
 }
 
