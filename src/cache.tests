@@ -114,6 +114,12 @@ test "a server that ignores ranges fills every gap at once" {
   expect ranges_asked([reply(200, [], tile)]) == "4-7"
 }
 
+test "a range's unit may be written in any case" {
+  put_on_disk("abcd")
+  unit = each("Bytes", "BYTES")
+  expect ranges_asked([reply(206, ["content-range: {unit} 4-17/18"], tile[4..])]) == "4-17"
+}
+
 test "an answer for other bytes is of no use" {
   put_on_disk("abcd")
   wrong = each(part(8, "ijkl"), part(0, "abcd"), reply(206, [], tile), reply(204, [], ""))
