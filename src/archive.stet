@@ -167,7 +167,7 @@ pub fn Transfer.advance(edit self) -> Bool {
 // all.
 fn body_start(response: web.Response) -> Size? {
   if response.status == 200 { return 0 }
-  content_range = try response.header("content-range")
+  content_range = (try response.header("content-range")).lower_ascii()
   (first, _) = (try content_range.strip_prefix("bytes ")).cut('-')
   Size.of(try first.parse_digits(10))
 }
