@@ -1,3 +1,5 @@
+import ./angles { Latitude }
+
 fn line_for(region: Str, cell: F32) -> Text {
   var sum = Sum.new()
   sum.add(cell, -9999.0, means.weight_at(33))
@@ -17,4 +19,14 @@ test "the mean of one cell reads back as that cell" (cell: F32) {
   if cell.is_finite() and cell != -9999.0 {
     expect line_for("a", cell).split(',').get(2)?.to_f32() == cell
   }
+}
+
+fn printed_mean(cells: [(Latitude, F32)]) -> Text {
+  var sum = Sum.new()
+  for (latitude, value) in cells { sum.add(value, -9999.0, means.weight_at(latitude)) }
+  mean_text(sum)
+}
+
+test "a region that's dry except on the pole has a mean of zero" {
+  expect printed_mean([(90, 5.0), (60, 0.0), (0, 0.0)]) == "0"
 }
