@@ -30,3 +30,18 @@ fn printed_mean(cells: [(Latitude, F32)]) -> Text {
 test "a region that's dry except on the pole has a mean of zero" {
   expect printed_mean([(90, 5.0), (60, 0.0), (0, 0.0)]) == "0"
 }
+
+test "a cell on a pole never changes a mean that has any other cell" (
+  on_pole: F32,
+  other: (Latitude, F32),
+) {
+  (latitude, value) = (other.0, each(other.1, 0.0))
+  if -90 < latitude < 90 and printed_mean([(latitude, value)]) != "" {
+    expect printed_mean([(each(90, -90), on_pole), (latitude, value)])
+      == printed_mean([(latitude, value)])
+  }
+}
+
+test "cells that are all on a pole have their plain mean, however large or small" (cell: F32) {
+  expect printed_mean([(90, cell), (-90, cell)]) == printed_mean([(0, cell)])
+}
