@@ -2,8 +2,9 @@
 import ./angles { Latitude }
 
 // The cosine is zero at a pole, so a region with data nowhere else would have a mean of 0/0. This
-// weight gives it those cells' plain mean, and is too small to show beside any other latitude's.
-const pole_weight = 1e-30
+// weight gives it those cells' plain mean. Beside any other latitude's, it leaves even the largest
+// cells less than the smallest F32, while times that smallest one it still fits an F64.
+const pole_weight = 1e-200
 
 pub type Weight = F64 where it > 0.0
 
