@@ -53,20 +53,22 @@ Proved, for any size of grid, limit or delay:
 - **Weights.** Every latitude has a weight above zero. That the weight is the cosine is only tested.
 - **Means.** A missing cell changes nothing. Any other is counted once, with the same weight in the sum
   and in the total. With no cells there's no mean, and its place in the table is empty.
-- **Cells.** The tiles have each cell of the index's grid once. Each row's sum has exactly the cells
-  that are in its region's box, from all of that month's tiles, each with the value that the tile holds
-  and its own latitude's weight. Reading the options and the index's JSON, the order of the tiles and
-  of their checksums, the files' names and writing the CSV are only tested.
+- **Cells.** The tiles have each cell of the index's grid once, in the index's order. Each row's sum has
+  exactly the cells that are in its region's box, from all of that month's tiles, each with the value that
+  the tile holds and its own latitude's weight. Reading the options and the index's JSON, the order of
+  the checksums, the files' names and writing the CSV are only tested.
 - **What's on disk.** A block that's found there is trusted if and only if it has the archive's SHA-256.
 - **Downloads.** A requested range lies within its tile and overlaps no verified block. Only blocks with
   the right SHA-256 are written, each in its own place. A tile is only used once every block was found
   on disk or written. Writing the Range header, and that a download gets to its end, are only tested.
 - **The limit.** A request is sent only when fewer than the limit's number were counted in the period
-  before, and every request is counted. It's saved before it's sent, along with each earlier one that's
-  still within this run's period or the longest in the history, and a run counts all those that it reads.
-- **Retry delays.** The whole delay that's read from a reply is kept and saved, and no request is sent
-  until it's over, or until one that was read from the history is. A 429 that names none gets a whole
-  period. Reading the header is only tested.
+  before, and every request is counted, with the HTTP library told not to retry or redirect it. It's saved
+  before it's sent, along with each earlier one that's still within this run's period or the longest in
+  the history, and a run counts all those that it reads from there.
+- **Retry delays.** Each delay that's read from a reply's Retry-After headers is kept whole, and is saved
+  unless the disk fails. No request is sent until it's over, or until one that was read from the history
+  is. A reply that's known to be a 429 and names none gets a whole period. Reading a header's number or
+  date, and waiting out a delay that couldn't be saved, are only tested.
 
 The proofs about the limit and delays are each about one run, and take for granted that its monotonic
 clock never goes back. That the next run finds the same history and reads it back, that runs take turns,

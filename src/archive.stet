@@ -14,6 +14,7 @@ const patience = turns.longest_request / 5
 const max_attempts = 8
 
 pub unique type Archive { api: web.Client, limit: Limit, turns: Turns }
+  claim @api.retry is none
 
 // Something went wrong that may go right next time.
 pub data Setback { reason: Text }
@@ -21,7 +22,6 @@ pub data Setback { reason: Text }
 // Trying again wouldn't help, or hasn't.
 pub data Unavailable { reason: Text }
 
-// The client has no `retry` and follows no redirects, since those requests wouldn't be counted.
 pub fn Archive.new(site: web.Site, limit: Limit, take turns: Turns) -> Archive {
   Archive { api: web.Client { site, timeout: patience }, limit, turns }
 }
@@ -70,9 +70,22 @@ fn Archive.request(edit self, path: Url, range: ByteRange?) -> web.Call {
   claim after web.Client.open returned _ { Turns.finish called }
   claim after web.Client.open failed _ { Turns.finish called }
 
+  // One turn is one request. The client's own retries and redirects wouldn't be counted, and nor
+  // would its resending a lost request on a connection that it had kept open.
+  claim never uses web.Http.send except [web.Client.open]
+  claim before web.Client.open(api, _, sent, _) {
+    api.retry is none and sent.max_redirects == 0 and sent.headers.has(("connection", "close"))
+  }
+
   // Whatever delay a response asks for is passed on, whether or not it's a success.
-  claim after web.Client.open returned _ { requested_pause called }
-  claim after web.Client.open failed :response(_) { requested_pause called }
+  claim after web.Client.open returned opened {
+    any requested_pause(read, _, _) returned _ { identical(read, opened.response) }
+  }
+
+  claim after web.Client.open failed :response(refusal) {
+    any requested_pause(read, _, _) returned _ { identical(read, refusal) }
+  }
+
   claim before requested_pause { Turns.finish never called }
   claim before Turns.finish(_, pause) {
     every requested_pause returned asked { pause == asked }
@@ -85,7 +98,6 @@ fn Archive.request(edit self, path: Url, range: ByteRange?) -> web.Call {
     }
   }
 
-  // On a connection that's kept open, the client would resend a lost request without counting it.
   var headers: List<(Str, Str)> = [("connection", "close")]
   range_header = range.map(wanted => "bytes={wanted.start}-{wanted.end - 1}")
   if range_header is some(value) { headers.push(("range", value)) }

@@ -74,11 +74,41 @@ spec fn has_same_cells(grid: [Tile], latitudes: [Latitude], longitudes: [Longitu
   }
 }
 
+// True if `part` is piece `number` of `whole`, when that's cut into pieces of `size`.
+spec fn is_piece<T: Exact>(part: [T], whole: [T], number: Int, size: Int) -> Bool {
+  0 <= number * size < whole.size
+    and size > 0
+    and part == whole[number * size..min((number + 1) * size, whole.size)]
+}
+
+// True if the tiles go across the grid and then down it, each with its rows and columns in order.
+spec fn is_in_order(
+  grid: [Tile],
+  latitudes: [Latitude],
+  longitudes: [Longitude],
+  height: Count,
+  width: Count,
+) -> Bool {
+  across = longitudes.size.ceil_div(width)
+  every number, tile in grid {
+    across > 0
+      and is_piece(tile.latitudes, latitudes, number / across, height)
+      and is_piece(tile.longitudes, longitudes, number % across, width)
+  }
+}
+
 fn cut_band(latitudes: [Latitude], longitudes: [Longitude], width: Count) -> List<Tile> {
   claim has_same_cells(result, latitudes, longitudes)
+  claim result.size == longitudes.size.ceil_div(width)
+  claim every number, tile in result {
+    tile.latitudes == latitudes and is_piece(tile.longitudes, longitudes, number, width)
+  }
 
   var band = List<Tile>(), left = 0
   while left < longitudes.size {
+    invariant left == min(band.size * width, longitudes.size)
+      and (band.size - 1) * width < longitudes.size
+
     right = min(left + width, longitudes.size)
     band.push(Tile { latitudes, longitudes: longitudes[left..right] })
     left = right
@@ -94,14 +124,21 @@ fn cut_grid(
   height: Count,
   width: Count,
 ) -> List<Tile> {
-  // No cell is lost or repeated.
+  // No cell is lost or repeated, or taken for another.
   claim has_same_cells(result, latitudes, longitudes)
+  claim is_in_order(result, latitudes, longitudes, height, width)
 
   var grid = List<Tile>(), top = 0
+  spec var bands = 0
   while top < latitudes.size {
+    invariant bands >= 0 and top == min(bands * height, latitudes.size)
+    invariant grid.size == bands * longitudes.size.ceil_div(width)
+    invariant is_in_order(grid, latitudes, longitudes, height, width)
+
     bottom = min(top + height, latitudes.size)
     grid.append(cut_band(latitudes[top..bottom], longitudes, width))
     top = bottom
+    spec bands += 1
   }
 
   grid
@@ -114,6 +151,7 @@ fn Index.tiles(self) -> List<Tile> {
       and last read_longitudes(columns) returned longitudes
       and identical(columns, @longitudes)
       and has_same_cells(result, latitudes, longitudes)
+      and is_in_order(result, latitudes, longitudes, @tile_rows, @tile_columns)
   }
 
   latitudes = read_latitudes(@latitudes)
