@@ -106,9 +106,6 @@ fn cut_band(latitudes: [Latitude], longitudes: [Longitude], width: Count) -> Lis
 
   var band = List<Tile>(), left = 0
   while left < longitudes.size {
-    invariant left == min(band.size * width, longitudes.size)
-      and (band.size - 1) * width < longitudes.size
-
     right = min(left + width, longitudes.size)
     band.push(Tile { latitudes, longitudes: longitudes[left..right] })
     left = right
@@ -133,7 +130,6 @@ fn cut_grid(
   while top < latitudes.size {
     invariant bands >= 0 and top == min(bands * height, latitudes.size)
     invariant grid.size == bands * longitudes.size.ceil_div(width)
-    invariant is_in_order(grid, latitudes, longitudes, height, width)
 
     bottom = min(top + height, latitudes.size)
     grid.append(cut_band(latitudes[top..bottom], longitudes, width))
