@@ -7,6 +7,27 @@
 - **What is the archive's limit?** SPEC.md gives no number, so the researcher has to state it.
 - **What is the mean of a region whose only data is on a pole?** The cosine there is zero, which
   would make the mean 0/0. The program gives those cells' plain mean.
+- **What if the archive may have asked for a delay that the program never saw?** The HTTP library gives
+  no headers for a reply whose headers are cut off, far too large or have a malformed length, nor for a
+  redirect whose body breaks off. It gives a refusal's only once its body has ended or been silent for a
+  minute, and a run may be killed before then. The program carries on as if no delay was named, which
+  falls short of rule 7. It could wait a whole period instead, but a Ctrl-C might then cost a day.
+- **Should a Retry-After that can't be read, such as `5, 5`, hold anything back?** It counts as absent,
+  so only a 429 gets a whole period. Any other reply could too.
+- **Is there a longest delay worth obeying?** One mistaken Retry-After of years stops every run until the
+  researcher removes the host's history. A run could refuse to start, and say so, past some length.
+- **Whose limit is it?** It's kept for each host and state folder. So an archive's aliases, its IP address,
+  a second computer, or a relative `XDG_STATE_HOME` in another working folder each get the whole limit
+  again. An option that names the account could join those on one computer.
+- **Should a longer `--per` than ever before count older requests?** They're forgotten by then, so its
+  first period may go over the limit. Keeping a year of them would slow every request.
+- **May two archives share a cache?** Tiles are kept by variable and month, so a mirror reuses them, but
+  another dataset with the same variable replaces them. The means are right either way. A folder for each
+  archive would save those downloads, and cost a mirror's.
+- **How exact are the archive's coordinates?** A 35.1 that was kept as a 32-bit float is read as 35.099998,
+  and so is outside a region that starts at 35.1. Rounding to four places would put it inside.
+- **How large may an index be?** There's no limit, so an archive that never stops sending one would use up
+  the memory.
 
 ## Rules that must always hold
 1. I never download again what is already verified on my disk.
