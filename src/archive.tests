@@ -29,6 +29,29 @@ test "a reply's second retry delay is obeyed too" {
   expect seconds_after(reply(503, [first, "retry-after: 300"], "")) == 300
 }
 
+const three_seconds = Limit { requests: 100, per: 3s }
+
+test "delays that a proxy has joined are several, and the longest counts" {
+  joined = each("retry-after: 2, 6", "retry-after: 6,2")
+  expect seconds_after(reply(each(503, 429), [joined], ""), three_seconds) == 6
+}
+
+test "a date is one delay in spite of its comma" {
+  headers: [Str] = [
+    "date: Thu, 07 Jan 2027 14:59:55 GMT",
+    "retry-after: Thu, 07 Jan 2027 15:00:00 GMT",
+  ]
+  expect seconds_after(reply(503, headers, ""), three_seconds) == 5
+}
+
+test "a delay that can't be read is a whole period on a refusal, and nothing on a success" {
+  expect seconds_after(reply(503, ["retry-after: soon"], ""), three_seconds) == 3
+
+  replies = [reply(206, ["retry-after: soon"], "index"), ok()]
+  heard = play(replies, three_seconds, source => read_indexes(edit source, 2))
+  expect heard[1].at - heard[0].at < 100ms
+}
+
 type Wait = Int where 2 <= it <= 1_000_000
 type Delay = seconds(Wait) | date(Wait) | nonsense
 
