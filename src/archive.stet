@@ -47,6 +47,9 @@ fn requested_pause(response: web.Response, limit: Limit, now: Moment) -> Duratio
       })
   }
 
+  // A refusal that asks for a delay is never taken for one that doesn't.
+  claim if response.status >= 400 and response.headers.has("retry-after") { result is not none }
+
   delays = response.headers.all("retry-after")
     .filter_map(value => time.parse_retry_after(value, sent_at(response, now), forever))
   if delays.max() is some(longest) { return longest }

@@ -52,31 +52,75 @@ test "a delay that can't be read is a whole period on a refusal, and nothing on 
   expect heard[1].at - heard[0].at < 100ms
 }
 
+// Sends each ~ in the reply as a byte that isn't UTF-8.
+fn garble(take steps: List<Step>) -> List<Step> {
+  for edit step in steps {
+    if step.action is :send(bytes) { step.action = :send(bytes.replace("~", [0xff])) }
+  }
+
+  steps
+}
+
 type Wait = Int where 2 <= it <= 1_000_000
-type Delay = seconds(Wait) | date(Wait) | nonsense
+type Delay = seconds(Wait) | date(Wait) | obsolete_date(Wait) | nonsense | garbled | empty
+
+// What comes between one delay and the next.
+table Separator   | text: Str {
+  new_header      | "\r\nRetry-After: "
+  comma           | ","
+  comma_and_space | ", "
+  blanks          | " ,\t "
+}
 
 test "the next request waits for the longest delay that a reply names, in whatever form" (
   wait: Wait,
   others: [Delay?; 3],
+  separators: [Separator; 3],
   is_throttle: Bool,
 ) {
   var delays = others.filter_map(delay => delay)
   delays.insert(wait % (delays.size + 1), :seconds(wait))
 
   sent_at = Moment.epoch() + 1000h
-  var headers: List<Text> = ["date: {time.format_http(sent_at)}"], longest = 0
-  for delay in delays {
-    headers.push(match delay {
-      :seconds(seconds) => "retry-after: {seconds}"
-      :date(seconds) => "Retry-After: {time.format_http(sent_at + 1s * seconds)}"
-      :nonsense => "retry-after: soon"
+  var header = "retry-after: ", longest = 0
+  for at, delay in delays {
+    if at > 0 { header.add(separators[at - 1].text) }
+    header.add(match delay {
+      :seconds(seconds) => "{seconds}"
+      :date(seconds) => time.format_http(sent_at + 1s * seconds)
+      :obsolete_date(seconds) => obsolete_date(sent_at + 1s * seconds)
+      :nonsense => "soon"
+      :garbled => "~"
+      :empty => ""
     })
 
-    if delay is :seconds(seconds) | :date(seconds) { longest = max(longest, seconds) }
+    if delay is :seconds(seconds) | :date(seconds) | :obsolete_date(seconds) {
+      longest = max(longest, seconds)
+    }
   }
 
   status = if is_throttle { 429 } else { 503 }
-  expect seconds_after(reply(status, headers.map(header => header[..]), "")) == longest
+  date = "date: {time.format_http(sent_at)}"
+  expect seconds_after(garble(reply(status, [date, header], ""))) == longest
+}
+
+// The weekday isn't checked against the date.
+fn obsolete_date(moment: Moment) -> Text {
+  [_, day, month, year, clock, _] = time.format_http(moment).words().list() else panic("no date")
+  "Sunday, {day}-{month}-{year[2..]} {clock} GMT"
+}
+
+test "a delay that can't be read is a whole period from status 400 up, and nothing below" {
+  status = each(200, 206, 302, 399, 400, 404, 408, 429, 500, 503, 599)
+  value = each("soon", "", ",", "-1", "6 6", "~", "soon, later", "Thu, 07 Jan 2027 15:00:00 PST")
+  first = garble(reply(status, ["retry-after: {value}"], "index"))
+  heard = play([first, ok()], source => {
+    for _ in 0..2 {
+      _ = source.request("/", none) catch _ {}
+    }
+  })
+
+  expect (heard[1].at - heard[0].at).seconds() == if status >= 400 { 61 } else { 0 }
 }
 
 test "a retry date is read by the archive's clock" {
