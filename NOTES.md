@@ -12,8 +12,6 @@
   redirect whose body breaks off. It gives a refusal's only once its body has ended or been silent for a
   minute, and a run may be killed before then. The program carries on as if no delay was named, which
   falls short of rule 7. It could wait a whole period instead, but a Ctrl-C might then cost a day.
-- **Should a Retry-After that can't be read, such as `5, 5`, hold anything back?** It counts as absent,
-  so only a 429 gets a whole period. Any other reply could too.
 - **Is there a longest delay worth obeying?** One mistaken Retry-After of years stops every run until the
   researcher removes the host's history. A run could refuse to start, and say so, past some length.
 - **Whose limit is it?** It's kept for each host and state folder. So an archive's aliases, its IP address,
@@ -61,8 +59,10 @@
 - A retry delay is obeyed however long it is, by later runs too, though the HTTP library reads one of
   over 31 years as 31 years. If it can't be saved, the run says so and waits it out before it fails.
   A later run can't know of a delay if the run was killed then, or while the reply was still arriving.
-- If a reply has several Retry-After headers, the longest counts. A 429 that names no delay that can be
-  read is given a whole period.
+- If a reply names several delays, in Retry-After headers of their own or joined by commas, the longest
+  counts. That goes for dates as well as seconds, and a part that can't be read is passed over.
+- A reply that names no delay that can be read is given a whole period if it's a 429, or if it has a
+  Retry-After and its status is 400 or above. Any other holds nothing back.
 - After a 408, 425, 429 or 5xx, a minute's silence, a broken connection or a wrong checksum, it tries
   again. It gives up on a file at the eighth such failure since a block was last verified.
 - An index that comes with no length and isn't JSON is taken for a broken connection.

@@ -67,8 +67,9 @@ Proved, for any size of grid, limit or delay:
   the history, and a run counts all those that it reads from there.
 - **Retry delays.** Each delay that's read from a reply's Retry-After headers is kept whole, and is saved
   unless the disk fails. No request is sent until it's over, or until one that was read from the history
-  is. A reply that's known to be a 429 and names none gets a whole period. Reading a header's number or
-  date, and waiting out a delay that couldn't be saved, are only tested.
+  is. If none can be read, a reply that's known to be a 429 gets a whole period, and so does one of 400 or
+  above that has a Retry-After. Reading a number or a date, finding a date that's joined to another
+  delay, and waiting out a delay that couldn't be saved, are only tested.
 
 The proofs about the limit and delays are each about one run, and take for granted that its monotonic
 clock never goes back. That the next run finds the same history and reads it back, that runs take turns,
