@@ -4,7 +4,7 @@ import sim
 import tasks
 import server/scenarios {
   CommandResult, FakeResponse, PeerRequest, Peers, peer_address, read_file_bytes, run_command,
-  write_file, set_peer, set_peer_deadline, start_command, wait,
+  write_file, set_disk_fault, set_peer, set_peer_deadline, start_command, wait,
 }
 import ./blocks { Checksum, checksums_of }
 import ./tiles { encode_cells }
@@ -85,7 +85,8 @@ FakeArchive is Peers {
     expect request.at >= @paused_until
     if @next_delay.take() is some(delay) {
       @paused_until = request.at + delay
-      return FakeResponse { status: 429, headers: [("retry-after", "{delay.seconds()}")] }
+      headers: List<(Text, Text)> = [("retry-after", "{delay.seconds()}")]
+      return FakeResponse { status: 429, headers, delay_ms: 2000 }
     }
 
     match request.route {
@@ -462,6 +463,25 @@ test "a run that's killed during a retry delay leaves the rest of it to the next
     // `run_command` would give up after a day.
     second = start_command(north())
     expect second.wait_for_exit(101h) == 0 and second.stdout() == north_table
+  })
+}
+
+test "a day's delay that can't be saved holds back a run that starts at once" {
+  run_as_written()  // Shorter tests try this command with damaged input.
+  Peers.next_delay = 24h
+  with_archive(() => {
+    // The disk fills up while the throttle is on its way.
+    first = start_command(north())
+    wait(1s)
+    set_disk_fault(:full)
+    wait(2s)
+    set_disk_fault(:ok)
+    expect first.stderr().contains("can't be saved")
+
+    second = start_command(north())
+    wait(25h)
+    expect first.exit_code() == 3 and second.stdout() == north_table
+    expect Peers.times[1] - Peers.times[0] >= 24h
   })
 }
 

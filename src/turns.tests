@@ -60,13 +60,14 @@ test "a pause that couldn't be saved isn't cut short by the next run" {
   var turns = open_turns()
   turns.begin()
 
+  pause = each(2h, 24h, 100_000h)
   Fs.free_bytes = 0
-  expect turns.finish(2h) fails io.Error { reason: :full, .. }
+  expect turns.finish(pause) fails io.Error { reason: :full, .. }
   _ = take turns
 
   Fs.free_bytes = 1_000_000
   _ = first_wait()
-  expect Clock.monotonic() - start >= 2h
+  expect Clock.monotonic() - start >= pause
 }
 
 test "however the disk fails, no run gets a turn during a pause" {
