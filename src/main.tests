@@ -16,8 +16,8 @@ with scenarios
 // Unless a test changes it, the grid has five rows and four columns. It's cut into four tiles: 3x3,
 // 3x1, 2x3 and 2x1.
 data Layout {
-  latitudes: List<Int> = [90, 60, 0, -60, -90],
-  longitudes: List<Int> = [0, 90, 180, 270],
+  latitudes: List<F64> = [90.0, 60.0, 0.0, -60.0, -90.0],
+  longitudes: List<F64> = [0.0, 90.0, 180.0, 270.0],
   tile_rows: Int = 3,
   tile_columns: Int = 3,
 }
@@ -171,6 +171,55 @@ test "when the archive revises a tile, the block that changed is fetched again" 
   })
 }
 
+// Tenths of a degree, as they are once they've been kept as 32-bit floats.
+fn narrowed_tenths(first: Int, count: Size) -> List<F64> {
+  List.filled_by(count, at => F64(F32(F64(first + at) / 10.0)))
+}
+
+test "a region keeps its edge cells if the grid's coordinates were once 32-bit floats" {
+  run_as_written()  // Shorter tests try this command with damaged input.
+  Peers.layout = Layout {
+    latitudes: narrowed_tenths(450, 34),
+    longitudes: narrowed_tenths(50, 116),
+    tile_rows: 34,
+    tile_columns: 116,
+  }
+
+  Peers.grids = [List.filled(34 * 116, 1)]
+  with_archive(() => {
+    regions = "--region alps=45.1,47.9,5.1,16.2 --region point=48.2,48.2,16.4,16.4"
+    expect run_command(command("--to 2020-01 {regions}")).stdout == """
+      region,month,mean,cells
+      alps,2020-01,1,3248
+      point,2020-01,1,1
+
+      """
+  })
+}
+
+test "a coordinate is rounded to six places, and then to a thousandth if that's very near" {
+  Peers.layout = Layout {
+    latitudes: [45.099998474121094],
+    longitudes: [0.28124999999999994, 10.0, 16.40002, 20.400021, 359.8999938964844],
+  }
+
+  Peers.grids = [[1, 2, 3, 4, 5]]
+  with_archive(() => {
+    regions = "--region a=45.1,45.1,0.28125,0.28125 --region b=45.1,45.1,1,9.999999"
+      + " --region c=45.1,45.1,16.4,16.4 --region d=45.1,45.1,20.4,20.4"
+      + " --region e=45.1,45.1,-0.1,-0.1"
+    expect run_command(command("--to 2020-01 {regions}")).stdout == """
+      region,month,mean,cells
+      a,2020-01,1,1
+      b,2020-01,,0
+      c,2020-01,3,1
+      d,2020-01,,0
+      e,2020-01,5,1
+
+      """
+  })
+}
+
 type Value = Int where -300 <= it <= 300
 type Parallel = Int where -3 <= it <= 3
 type Meridian = Int where -4 <= it <= 8
@@ -186,11 +235,11 @@ fn expect_plain_mean(row: [Str], layout: Layout, grid: Grid, area: Area) {
   for at, value in grid {
     latitude = layout.latitudes[at / layout.longitudes.size]
     longitude = layout.longitudes[at % layout.longitudes.size]
-    is_inside = area.south <= latitude <= area.north
-      and [-360, 0, 360, 720].any(turn => area.west <= longitude + turn <= end)
+    is_inside = F64(area.south) <= latitude <= F64(area.north)
+      and [-360, 0, 360, 720].any(turn => F64(area.west) <= longitude + F64(turn) <= F64(end))
     if is_inside and value != fill {
-      weighted += F64(latitude).to_radians().cos() * F64(value)
-      weights += F64(latitude).to_radians().cos()
+      weighted += latitude.to_radians().cos() * F64(value)
+      weights += latitude.to_radians().cos()
       count += 1
     }
   }
@@ -249,7 +298,12 @@ test "it matches a simple model" (
 
 test "each of many regions gets its own tile, and each of many months its own grid" {
   (longitudes, months) = each((List.filled_by(60, column => column * 6 - 180), 1), ([0, 120], 14))
-  Peers.layout = Layout { latitudes: [-75, -40, -5, 30, 65, 90], longitudes, tile_columns: 1 }
+  Peers.layout = Layout {
+    latitudes: [-75.0, -40.0, -5.0, 30.0, 65.0, 90.0],
+    longitudes: longitudes.map(longitude => F64(longitude)),
+    tile_columns: 1,
+  }
+
   Peers.grids = List.filled_by(months, month => List.filled_by(6 * longitudes.size, at => {
     if (at + month) % 7 == 0 { fill } else { (at * 31 + month * 17) % 300 }
   }))
@@ -282,6 +336,8 @@ test "a mistake on the command line sends nothing" {
     ("--region a=0,0,0,0", "", "--region"),
     ("a=0,0,0,0", "a=0,0,0,0 --region a=1,1,1,1", "the same name"),
     ("a=0,0,0,0", "a=1,0,0,0", "NAME=SOUTH,NORTH,WEST,EAST"),
+    ("a=0,0,0,0", "alps=45.099998474,47.9,5.1,16.2", "--region"),
+    ("a=0,0,0,0", "arctic=80,90.00001,0,360", "--region"),
     ("t2m", "..", "--variable"),
     ("--limit 3", "--limit 0", "--limit"),
     ("--per 1m", "--per 0s", "--per"),
