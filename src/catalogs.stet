@@ -21,7 +21,19 @@ pub data Catalog { fill_value: F32, tiles: List<Tile>, months: Map<YearMonth, Li
 pub data InvalidIndex { reason: Text }
 
 // Coordinates were often computed in floats, as 0.30000000000000004 was, so they're rounded.
-fn to_degrees(coordinate: F64) -> Degrees? { Degrees.from_float(coordinate, :half_even) }
+fn to_degrees(coordinate: F64) -> Degrees? {
+  // One that's within 20 millionths of a whole thousandth is that thousandth, and no other moves.
+  claim if result is some(degrees) {
+    Degrees.from_float(coordinate, :half_even) is some(rounded)
+      and if 20 < rounded.units.floor_mod(1000) < 980 {
+        degrees == rounded
+      } else {
+        degrees.units % 1000 == 0 and (degrees.units - rounded.units).abs() <= 20
+      }
+  }
+
+  Degrees.from_float(coordinate, :half_even)
+}
 
 // A row that came twice would be counted twice.
 fn read_latitudes(coordinates: [F64]) -> List<Latitude> {

@@ -35,6 +35,34 @@ test "a quarter-degree grid's tiles are numbered and filled in the index's order
   }
 }
 
+test "every thousandth of a degree is read back from a 32-bit float" {
+  for thousandths in -180_000..=360_000 {
+    expect to_degrees(F64(F32(F64(thousandths) / 1e3))) == Degrees.units(thousandths * 1000)
+  }
+}
+
+type Thousandths = Int where -180_000 <= it <= 360_000
+type Drift = Int where -25 <= it <= 25
+type Tenths = Int where -4 <= it <= 4
+
+test "a coordinate goes to the nearest millionth, and to a thousandth that's within 20 of those" (
+  thousandths: Thousandths,
+  millionths: Drift,
+  beyond: Tenths,
+) {
+  nearest = thousandths * 1000 + millionths
+  expected = if millionths.abs() <= 20 { thousandths * 1000 } else { nearest }
+  expect to_degrees(F64(nearest * 10 + beyond) / 1e7) == Degrees.units(expected)
+}
+
+test "a coordinate that's very near a pole or a full turn is exactly there" {
+  expect read_latitudes([90.00002, -89.99998]) == [90, -90]
+  expect read_longitudes([360.00002, -180.00002]) == [360, -180]
+  expect read_latitudes([90.000021]) fails InvalidIndex { .. }
+  expect read_latitudes([90.0, 89.99999]) fails InvalidIndex { .. }
+  expect read_longitudes([0.0, 359.99999]) fails InvalidIndex { .. }
+}
+
 test "the fill value matches the cells' bits, with however many digits it's written" {
   catalog = parse(sample().replace("9.96921e36", each("9.96921e36", "9.969209968386869e+36")))
   expect catalog.fill_value.bits() == 0x7cf0_0000
