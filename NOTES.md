@@ -22,8 +22,6 @@
 - **May two archives share a cache?** Tiles are kept by variable and month, so a mirror reuses them, but
   another dataset with the same variable replaces them. The means are right either way. A folder for each
   archive would save those downloads, and cost a mirror's.
-- **How exact are the archive's coordinates?** A 35.1 that was kept as a 32-bit float is read as 35.099998,
-  and so is outside a region that starts at 35.1. Rounding to four places would put it inside.
 - **How large may an index be?** There's no limit, so an archive that never stops sending one would use up
   the memory.
 
@@ -43,7 +41,6 @@
 - A region that has no cell's center in it gets a row with no mean and 0 cells.
 - Rows come region by region, in the order given, and then by month. Two regions can't share a name.
 - A mean is printed to the precision of a 32-bit float, as the cells are.
-- A region's edges may have up to six decimal places, and the archive's coordinates are rounded to six.
 - If any month isn't in the index, no tile is fetched. If anything fails, no table is printed.
 - Every run reads the index afresh, which costs one request, so it needs the archive even when all
   its tiles are on disk. If the archive has revised a tile, the blocks that changed are fetched again.

@@ -25,7 +25,8 @@ It prints its progress on standard error, and then the table as CSV:
 
 - `--limit` and `--per` are the archive's limit, here 30 requests in any minute.
 - A region is `NAME=SOUTH,NORTH,WEST,EAST` in degrees. It runs eastward from WEST, so `-5,5,160,-150`
-  crosses the date line. It has the cells whose centers are inside it or on its edge.
+  crosses the date line. It has the cells whose centers are inside it or on its edge. Its edges may have
+  up to six decimal places, and are never moved.
 - `mean` is empty if no cell had data, and `cells` is how many were used.
 - Tiles are kept in ./tiles, or in the folder given by `--cache`. Recent requests are remembered in
   `$XDG_STATE_HOME/tilefetch` or `~/.local/state/tilefetch`, so that the limit holds across runs.
@@ -47,6 +48,11 @@ each block of each tile:
 little-endian 32-bit float for each cell, a row at a time. The tiles on the grid's last edges may be
 smaller, and so may a tile's last block.
 
+The index's coordinates are rounded to six places. One that's then no more than 0.00002 from a whole
+thousandth of a degree is that thousandth, for every purpose, so 45.099998474121094 is 45.1. Any other
+stays as it is, even if a 32-bit float once moved it. An index in which two rows or two columns come to
+the same place is refused.
+
 ## How sure it is
 
 Proved, for any size of grid, limit or delay:
@@ -57,6 +63,9 @@ Proved, for any size of grid, limit or delay:
   exactly the cells that are in its region's box, from all of that month's tiles, each with the value that
   the tile holds and its own latitude's weight. Reading the options and the index's JSON, the order of
   the checksums, the files' names and writing the CSV are only tested.
+- **Coordinates.** Once it's rounded to six places, a coordinate is moved to a thousandth that's within
+  0.00002, and otherwise isn't moved. That this undoes a 32-bit float's error is only tested, for every
+  thousandth from -180 to 360.
 - **What's on disk.** A block that's found there is trusted if and only if it has the archive's SHA-256.
 - **Downloads.** A requested range lies within its tile and overlaps no verified block. Only blocks with
   the right SHA-256 are written, each in its own place. A tile is only used once every block was found

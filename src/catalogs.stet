@@ -20,7 +20,11 @@ pub data Catalog { fill_value: F32, tiles: List<Tile>, months: Map<YearMonth, Li
 
 pub data InvalidIndex { reason: Text }
 
-// Coordinates were often computed in floats, as 0.30000000000000004 was, so they're rounded.
+// A 32-bit float moves a longitude by up to 0.000015 of a degree.
+const max_drift: Degrees = 0.00002
+
+// Coordinates were often computed in floats, as 0.30000000000000004 was, or kept in 32 bits, which
+// turns 45.1 into 45.099998. So they're rounded.
 fn to_degrees(coordinate: F64) -> Degrees? {
   // One that's within 20 millionths of a whole thousandth is that thousandth, and no other moves.
   claim if result is some(degrees) {
@@ -32,7 +36,9 @@ fn to_degrees(coordinate: F64) -> Degrees? {
       }
   }
 
-  Degrees.from_float(coordinate, :half_even)
+  nearest = try Degrees.from_float(coordinate, :half_even)
+  thousandth = try nearest.round(3, :half_up)
+  if (nearest - thousandth).abs() <= max_drift { thousandth } else { nearest }
 }
 
 // A row that came twice would be counted twice.

@@ -55,6 +55,10 @@ test "a coordinate goes to the nearest millionth, and to a thousandth that's wit
   expect to_degrees(F64(nearest * 10 + beyond) / 1e7) == Degrees.units(expected)
 }
 
+test "a coordinate that's halfway between two millionths goes to the even one" {
+  expect read_latitudes([0.0078125, -0.0234375]) == [0.007812, -0.023438]
+}
+
 test "a coordinate that's very near a pole or a full turn is exactly there" {
   expect read_latitudes([90.00002, -89.99998]) == [90, -90]
   expect read_longitudes([360.00002, -180.00002]) == [360, -180]
