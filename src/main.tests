@@ -46,10 +46,11 @@ fn tile_of(grid: Grid, number: Int, layout: Layout = Layout {}) -> List<u8> {
 // The name of the month that comes `index` months after January 2020.
 fn month_name(index: Int) -> Text { "{2020 + index / 12}-{(index % 12 + 1).zero_pad(2)}" }
 
-// `grids` has a grid for each month from January 2020.
+// `grids` has a grid for each month from January 2020. An address in `others` serves its own.
 shared type FakeArchive {
   layout: Layout = Layout {},
   grids: List<Grid> = [january, january.map(value => if value == fill { 0 } else { value * 2 })],
+  others: Map<Text, List<Grid>> = Map(),
   limit: Int = 3,  // requests a minute, as `command` says
   requests: List<Text> = [],
   times: List<Duration> = [],
@@ -57,9 +58,9 @@ shared type FakeArchive {
   paused_until: Moment = Moment.epoch(),
 }
 
-fn FakeArchive.index(self) -> Text {
+fn FakeArchive.index(self, grids: [Grid]) -> Text {
   var months = Map<Text, List<List<Checksum>>>()
-  for index, grid in @grids {
+  for index, grid in grids {
     months[month_name(index)] = List.filled_by(
       @layout.number_at(grid.size - 1) + 1,
       number => checksums_of(tile_of(grid, number, @layout), block_size),
@@ -89,12 +90,17 @@ FakeArchive is Peers {
       return FakeResponse { status: 429, headers, delay_ms: 2000 }
     }
 
-    match request.route {
-      ["GET", "t2m", "index.json"] => FakeResponse { body: @index() }
-      ["GET", "t2m", month, file] => {
-        index = List.filled_by(@grids.size, month_name).find(month) else panic("that's no month")
+    expect request.route[0] == "GET"
+    variable_at = request.route.find("t2m") else return FakeResponse { status: 404 }
+    address = "http://{request.header("host") else ""}/{request.route[1..variable_at].join("/")}"
+      + request.query.map((name, value) => "?{name}={value}").join("")
+    grids = @others.get(address) else @grids
+    match request.route[variable_at + 1..] {
+      ["index.json"] => FakeResponse { body: @index(grids) }
+      [month, file] => {
+        index = List.filled_by(grids.size, month_name).find(month) else panic("that's no month")
         number = file.trim_suffix(".f32").to_int() else panic("that's no tile")
-        tile = tile_of(@grids[index], number, @layout)
+        tile = tile_of(grids[index], number, @layout)
         [some(first), some(last)] = range.trim_prefix("bytes=").split('-').map(end => end.to_int())
           else panic("a tile is asked for by range")
         FakeResponse {
@@ -342,6 +348,7 @@ test "a mistake on the command line sends nothing" {
     ("--limit 3", "--limit 0", "--limit"),
     ("--per 1m", "--per 0s", "--per"),
     ("http:", "ftp:", "--archive"),
+    (" --limit", "/../../era5 --limit", "--archive"),
   )
   with_archive(() => {
     run = run_command(command("--to 2020-01 --region a=0,0,0,0").replace(right, wrong))
@@ -350,10 +357,62 @@ test "a mistake on the command line sends nothing" {
 }
 
 test "a cache that can't be written is reported" {
+  (file, option) = each(("tiles", ""), ("notes.txt", "--cache notes.txt"))
   with_archive(() => {
-    write_file("tiles", "not a folder")
-    run = run_command(command("--to 2020-01 --region a=0,0,0,0"))
-    expect run.exit_code == 3 and run.stderr.contains("tiles") and run.stdout == ""
+    write_file(file, "not a folder\n")
+    run = run_command(command("--to 2020-01 --region a=0,0,0,0 {option}"))
+    expect run.exit_code == 3 and run.stderr.contains(file) and run.stdout == ""
+  })
+}
+
+// ## Several archives in one cache
+
+// Each cell has its own value, and no block is the same for two values of `base`.
+fn numbered_grid(base: Int) -> Grid { List.filled_by(20, at => base * 100 + at + 1) }
+
+// Leaves a month's tiles where the program kept them before each archive had a folder.
+fn write_old_tiles(grid: Grid, month: Int = 0) {
+  for number in 0..4 {
+    write_file("tiles/t2m/{month_name(month)}/{number}.f32", tile_of(grid, number))
+  }
+}
+
+// Expects a run to print this archive's own means, and returns its requests for tiles.
+fn tile_requests(address: Str) -> List<Text> {
+  grids = Peers.others.get(address) else panic("that's no archive")
+  (earlier, limit) = (Peers.requests.size, "--limit {Peers.limit} --per 1m")
+  months = "--from 2020-01 --to {month_name(grids.size - 1)}"
+  run = run_command("--archive {address} {limit} --variable t2m {months} --region all=-90,90,0,360")
+
+  lines = run.stdout.lines()
+  expect lines.size == 1 + grids.size
+  for index, grid in grids {
+    globe = Area { south: -90, north: 90, west: 0, east: 360 }
+    expect_plain_mean(lines[1 + index].split(',').list(), Peers.layout, grid, globe)
+  }
+
+  Peers.requests[earlier..].filter(request => request.contains("bytes="))
+}
+
+test "two archives and a mirror share a cache, and nothing is fetched twice" {
+  run_as_written()  // Shorter tests try this command with damaged input.
+  Peers.limit = 100
+  (a, b) = ("{peer_address("archive")}/a", "{peer_address("archive")}/b")
+  mirror = "{peer_address("mirror")}/a"
+  grids: List<Grid> = [numbered_grid(0), numbered_grid(-1)]
+  Peers.others =
+    Map.of_pairs([(a, grids), (mirror, grids), (b, [numbered_grid(1), numbered_grid(-2)])])
+
+  with_archive(() => {
+    for month, grid in grids { write_old_tiles(grid, month) }
+    expect tile_requests(b).size == 8
+    for address in [a, b, mirror, a] { expect tile_requests(address) == [] }
+
+    var revised = grids
+    revised[0][4] = 77
+    Peers.others[a] = revised
+    expect tile_requests(a) == ["a/t2m/2020-01/0.f32 bytes=10-19"]
+    for address in [mirror, b] { expect tile_requests(address) == [] }
   })
 }
 
