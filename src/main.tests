@@ -416,6 +416,70 @@ test "two archives and a mirror share a cache, and nothing is fetched twice" {
   })
 }
 
+// Each differs from the first in just one way.
+fn addresses() -> List<Text> {
+  first = "{peer_address("archive")}/a"
+  [
+    first,
+    first.replace("127.0.0.1", "localhost"),
+    "{peer_address("mirror")}/a",
+    "{peer_address("archive")}/A",
+    "{first}/b",
+    "{first}?dataset=b",
+  ]
+}
+
+// Each third of a grid comes in three versions, so that archives often share some blocks.
+type Version = Int where 0 <= it <= 2
+type Edition = [Version; 3]
+type AddressNumber = Int where 0 <= it <= 5
+
+fn grid_of(edition: Edition) -> Grid { List.filled_by(20, at => edition[at / 7] * 100 + at + 1) }
+
+// The tile and the offset of each block that these requests asked for.
+fn blocks_asked(requests: [Text]) -> List<(Int, Int)> {
+  var asked = List<(Int, Int)>()
+  for request in requests {
+    numbers = (request.cut_last('/').1 else "").replace(".f32 bytes=", "-")
+    [some(number), some(first), some(last)] =
+      numbers.split('-').map(part => part.to_int()) else panic("a tile is asked for by range")
+    for at in first..=last by block_size { asked.push((number, at)) }
+  }
+
+  asked
+}
+
+test "no run asks for a block that the cache was left with, whichever archives came between" (
+  old_edition: Edition?,
+  runs: [(AddressNumber, Edition); 6],
+) {
+  Peers.limit = 100
+  archives = addresses()
+  with_archive(() => {
+    // What was last verified for each archive. One that's revised may lose its own old blocks.
+    var verified = Map<Text, Grid>()
+    if old_edition is some(edition) {
+      write_old_tiles(grid_of(edition))
+      verified["an earlier version of the program"] = grid_of(edition)
+    }
+
+    for (choice, edition) in runs {
+      (address, grid) = (archives[choice], grid_of(edition))
+      Peers.others[address] = [grid]
+      for (number, at) in blocks_asked(tile_requests(address)) {
+        block = copy tile_of(grid, number)[at..].first_items(block_size)
+        expect not verified.any((_, kept) => tile_of(kept, number)[at..].starts_with(block))
+      }
+
+      verified[address] = grid
+    }
+
+    for address in archives {
+      if verified.has(address) { expect tile_requests(address) == [] }
+    }
+  })
+}
+
 // ## Interruptions
 
 // This needs two tiles, and so the whole of a minute's requests.
