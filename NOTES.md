@@ -19,16 +19,13 @@
   again. An option that names the account could join those on one computer.
 - **Should a longer `--per` than ever before count older requests?** They're forgotten by then, so its
   first period may go over the limit. Keeping a year of them would slow every request.
-- **May two archives share a cache?** Tiles are kept by variable and month, so a mirror reuses them, but
-  another dataset with the same variable replaces them. The means are right either way. A folder for each
-  archive would save those downloads, and cost a mirror's.
 - **How large may an index be?** There's no limit, so an archive that never stops sending one would use up
   the memory.
 
 ## Rules that must always hold
-1. I never download again what is already verified on my disk.
-2. A tile that was resumed is byte for byte what a fresh download gives, and no mean is computed
-   from bytes that weren't verified.
+1. I never download again what was verified in my cache, whichever archives I use in between.
+2. A tile that was resumed is byte for byte what a fresh download gives, and an archive's means come
+   only from bytes that match that archive's own checksums.
 3. A missing cell adds to neither the weighted sum nor the total weight, and isn't counted.
 4. A region whose cells are all missing has no mean, rather than zero.
 5. No cell's weight is negative, even at the poles.
@@ -43,7 +40,9 @@
 - A mean is printed to the precision of a 32-bit float, as the cells are.
 - If any month isn't in the index, no tile is fetched. If anything fails, no table is printed.
 - Every run reads the index afresh, which costs one request, so it needs the archive even when all
-  its tiles are on disk. If the archive has revised a tile, the blocks that changed are fetched again.
+  its tiles are on disk.
+- A run that lacks a block stops if another archive's copy of that tile is there but can't be read,
+  rather than download what it may already have.
 - A file in the cache may be incomplete or have gaps until a run that needs it has succeeded. A block
   that had only partly arrived when a run ended is fetched again from its start.
 - Requests are made one at a time. Each counts from when it was answered or given up, for the period

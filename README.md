@@ -28,10 +28,25 @@ It prints its progress on standard error, and then the table as CSV:
   crosses the date line. It has the cells whose centers are inside it or on its edge. Its edges may have
   up to six decimal places, and are never moved.
 - `mean` is empty if no cell had data, and `cells` is how many were used.
-- Tiles are kept in ./tiles, or in the folder given by `--cache`. Recent requests are remembered in
+- The cache of tiles is ./tiles, or the folder given by `--cache`. Recent requests are remembered in
   `$XDG_STATE_HOME/tilefetch` or `~/.local/state/tilefetch`, so that the limit holds across runs.
 - It exits with 1 if the archive couldn't supply the data, 2 for a wrong option, and 3 for trouble
   with its own files. To resume, run the same command again.
+
+## The cache
+
+An archive's tiles are in `CACHE/VARIABLE/HOST_PORT_HASH/YYYY-MM/N.f32`. Another host, port, path or
+query is another archive. HASH is the first 16 digits of the SHA-256 of `HOST:PORT/PATH?QUERY`, with the
+host in lower case and no slash at the path's end. For the archive above, it comes from
+`printf 127.0.0.1:8000 | sha256sum`.
+
+A run writes only in its own archive's folder. Before it downloads a block, it looks in the other
+archives' copies of that tile, and in `CACHE/VARIABLE/YYYY-MM/N.f32`, where earlier versions kept it. If
+one has bytes that match this archive's checksum, they're copied. So a mirror or an earlier version's
+cache costs no download, but its tiles take disk space twice. Any of these folders may be removed
+between runs.
+
+When an archive revises a tile, only the changed blocks are fetched, and they replace its old ones.
 
 ## The archive
 
@@ -66,7 +81,10 @@ Proved, for any size of grid, limit or delay:
 - **Coordinates.** Once it's rounded to six places, a coordinate is moved to a thousandth that's within
   0.00002, and otherwise isn't moved. That this undoes a 32-bit float's error is only tested, for every
   thousandth from -180 to 360.
-- **What's on disk.** A block that's found there is trusted if and only if it has the archive's SHA-256.
+- **What's on disk.** A block that's found there is trusted, or copied from another archive's tile, if and
+  only if it has this archive's SHA-256. The only tile that a fetch opens to write, or removes, is the one
+  in its own folder. That each archive gets its own folder, and that all the others are looked in, are
+  only tested.
 - **Downloads.** A requested range lies within its tile and overlaps no verified block. Only blocks with
   the right SHA-256 are written, each in its own place. A tile is only used once every block was found
   on disk or written. Writing the Range header, and that a download gets to its end, are only tested.
@@ -93,6 +111,6 @@ while the limiter is full.
 
 Tested, against simulated archives and over a real socket: a resumed tile equals a fresh one, no
 window has too many requests, and retry delays are obeyed. The tests include short, broken and
-damaged answers, kills, power cuts, failing disks and runs at the same time, and compare the means
-with a plain calculation. They go up to 10,000 requests a day, delays of years, a tile of 1,100 blocks
-and 120 regions. It hasn't been run against a real archive.
+damaged answers, kills, power cuts, failing disks, several archives in one cache and runs at the same
+time, and compare the means with a plain calculation. They go up to 10,000 requests a day, delays of
+years, a tile of 1,100 blocks and 120 regions. It hasn't been run against a real archive.

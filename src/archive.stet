@@ -13,7 +13,8 @@ const patience = turns.longest_request / 5
 
 const max_attempts = 8
 
-pub unique type Archive { api: web.Client, limit: Limit, turns: Turns }
+// No other archive has the same `name`.
+pub unique type Archive { pub readonly name: Text, api: web.Client, limit: Limit, turns: Turns }
   claim @api.retry is none
 
 // Something went wrong that may go right next time.
@@ -22,8 +23,8 @@ pub data Setback { reason: Text }
 // Trying again wouldn't help, or hasn't.
 pub data Unavailable { reason: Text }
 
-pub fn Archive.new(site: web.Site, limit: Limit, take turns: Turns) -> Archive {
-  Archive { api: web.Client { site, timeout: patience }, limit, turns }
+pub fn Archive.new(name: Str, site: web.Site, limit: Limit, take turns: Turns) -> Archive {
+  Archive { name, api: web.Client { site, timeout: patience }, limit, turns }
 }
 
 // A date in Retry-After is on the archive's clock, which may not agree with ours.

@@ -1,8 +1,12 @@
 // Keeps tiles on disk. No record is kept of what a file holds: each run checks its blocks against
 // the archive's checksums. So a kill, a power cut, a damaged disk and a tile that the archive has
 // revised all come to the same thing, which is some blocks to fetch.
+//
+// Each archive has a folder of its own, and a run writes in no other. A block that another folder
+// has is copied and not shared, since that archive may revise it.
 import backoff { Backoff }
 import io
+import time { YearMonth }
 import ./archive { Archive, Setback, TileName }
 import ./blocks { Blocks, ByteRange }
 import ./downloads { Download }
@@ -10,14 +14,36 @@ import ./turns
 
 // One variable's tiles. Someone else may share the folder, and mustn't change a tile between its
 // check and its use, so they're kept out for as long as this exists.
-pub unique type Cache { folder: Path, pub readonly variable: Text, lock: io.Lock }
+pub unique type Cache {
+  own_folder: Path,
+  other_folders: List<Path>,
+  pub readonly variable: Text,
+  pub readonly archive_name: Text,
+  lock: io.Lock,
+}
 
-pub fn Cache.open(folder: Path, variable: Str) -> Cache {
+pub fn Cache.open(folder: Path, variable: Str, archive_name: Str) -> Cache {
+  variable_folder: Path = "{folder}/{variable}"
+  own_folder: Path = "{variable_folder}/{archive_name}"
+
   // If an earlier run made these but couldn't sync them, each call makes up for only its deepest.
   io.make_folders(folder)
-  io.make_folders("{folder}/{variable}")
-  Cache { folder: "{folder}/{variable}", variable, lock: turns.lock("{folder}/{variable}/") }
+  io.make_folders(variable_folder)
+  io.make_folders(own_folder)
+  lock = turns.lock("{variable_folder}/")
+
+  // Earlier versions kept the months directly in the variable's folder, whatever the archive.
+  var other_folders: List<Path> = [variable_folder]
+  for name in io.list_names(variable_folder) {
+    if name != archive_name and YearMonth.read(name) is none {
+      other_folders.push("{variable_folder}/{name}")
+    }
+  }
+
+  Cache { own_folder, other_folders, variable, archive_name, lock }
 }
+
+fn tile_path(folder: Path, name: TileName) -> Path { "{folder}/{name.month}/{name.number}.f32" }
 
 // A tile whose every block has been verified. It borrows the lock, so it can't outlast it.
 pub type CachedTile { pub readonly number: Size, file: io.File, lock: read io.Lock }
@@ -68,6 +94,88 @@ fn check_blocks(file: io.File, expected: Blocks) -> List<Bool> {
   verified
 }
 
+// Only verified blocks are written, and each in its own place.
+fn write_block(file: io.File, expected: Blocks, block: Size, bytes: [u8]) {
+  proved require block < expected.count() and expected.is_intact(block, bytes)
+
+  claim before io.File.write_at(written, at, contents) {
+    written.name == file.name and at == block * expected.block_size and contents == bytes
+  }
+
+  claim io.File.write_at(file, _, bytes) called
+  claim if succeeds { io.File.write_at never failed }
+
+  file.write_at(expected.range(block).start, bytes)
+}
+
+spec fn was_written(file_name: Str, block: Int) -> Bool {
+  any write_block(file, _, written, _) returned _ { file.name == file_name and written == block }
+}
+
+// Copies each block that `file` lacks and `other` has.
+fn copy_blocks(other: io.File, file: io.File, expected: Blocks, edit verified: List<Bool>) {
+  require verified.size == expected.count()
+
+  claim verified.size == expected.count()
+  claim every contents: List<u8> {
+    if succeeds and io.holds(other.name, contents) {
+      every block, had in old verified {
+        verified[block] == (had or expected.is_intact_in(contents, block))
+      }
+    }
+  }
+
+  claim every block, had in old verified {
+    verified[block] == (had or was_written(file.name, block))
+  }
+
+  claim before write_block(written, against, _, _) {
+    written.name == file.name and against == expected
+  }
+
+  size = other.size()
+  for block in 0..expected.count() {
+    range = expected.range(block)
+    if not verified[block]
+        and range.end <= size
+        and other.read_exact(range.start, range.end - range.start) is some(bytes)
+        and expected.is_intact(block, bytes) {
+      write_block(file, expected, block, bytes)
+      verified[block] = true
+    }
+  }
+}
+
+// Returns which blocks `file` has, once it's been given all that the other folders have of it.
+fn Cache.gather(self, name: TileName, expected: Blocks, file: io.File) -> List<Bool> {
+  // A block counts if the check of this file found it, or it's been written there since.
+  claim if succeeds {
+    last check_blocks(checked, against) returned found
+      and checked.name == file.name
+      and against == expected
+      and result.size == found.size
+      and every block, had in found { result[block] == (had or was_written(file.name, block)) }
+  }
+
+  claim before write_block(written, against, _, _) {
+    written.name == file.name and against == expected
+  }
+
+  var verified = check_blocks(file, expected)
+  for folder in @other_folders {
+    if not verified.has(false) { break }
+
+    // A stray file, such as .DS_Store, may be listed among the folders.
+    other = io.open(tile_path(folder, name)) catch io.Error { reason: :missing | :not_folder, .. } {
+      continue
+    }
+
+    copy_blocks(other, file, expected, edit verified)
+  }
+
+  verified
+}
+
 // Makes one request, and writes each block as soon as it's whole, so an interruption loses at most
 // one.
 fn fetch_range(
@@ -101,7 +209,7 @@ fn fetch_range(
         :needs_more => break
         :damaged => fail Setback { reason: "a block doesn't match its checksum" }
         :verified(block, bytes) => {
-          file.write_at(download.blocks.range(block).start, bytes)
+          write_block(file, download.blocks, block, bytes)
           retries.reset()
         }
       }
@@ -133,18 +241,18 @@ fn fetch_missing(edit source: Archive, name: TileName, edit download: Download, 
   }
 }
 
-// Returns the tile, after downloading whatever the folder lacks of it.
+// Returns the tile, after downloading whatever the cache lacks of it.
 pub fn Cache.fetch(self, edit source: Archive, name: TileName, expected: Blocks) -> CachedTile {
   from self
-  require name.variable == @variable
+  require name.variable == @variable and source.name == @archive_name
 
   claim if succeeds { result.number == name.number }
 
-  // What counts as verified is what the check of this file found, and all the rest is fetched.
+  // What counts as verified is what was gathered in this file, and all the rest is fetched.
   claim before fetch_missing(_, fetched, download, written) {
     fetched == name
       and download.blocks == expected
-      and last check_blocks(checked, against) returned found
+      and last Cache.gather(_, _, against, checked) returned found
       and checked.name == written.name
       and against == expected
       and download.verified == found
@@ -154,17 +262,23 @@ pub fn Cache.fetch(self, edit source: Archive, name: TileName, expected: Blocks)
     last fetch_missing(_, _, _, written) returned _ and written.name == result.file.name
   }
 
+  // No other archive's tile is changed.
+  claim before io.open_to_write(path, _, _) { path == tile_path(@own_folder, name) }
+  claim before io.remove(path, _) { path == tile_path(@own_folder, name) }
+  claim before write_block(written, _, _, _) {
+    any io.open_to_write returned opened { written.name == opened.name }
+  }
+
   // Nothing else is written, and no block is cut off.
-  claim never uses io.File.write_at except [fetch_range]
+  claim never uses io.File.write_at except [write_block]
   claim before io.File.resize(_, size) { size == expected.size }
 
-  month_folder: Path = "{@folder}/{name.month}"
-  io.make_folders(month_folder)
-  path: Path = "{month_folder}/{name.number}.f32"
+  io.make_folders("{@own_folder}/{name.month}")
+  path = tile_path(@own_folder, name)
   file = io.open_to_write(path)
   if file.size() > expected.size { file.resize(expected.size) }
 
-  var download = Download.new(expected, check_blocks(file, expected))
+  var download = Download.new(expected, @gather(name, expected, file))
   missing = download.verified.count(is_verified => not is_verified)
   if missing > 0 {
     Log.line("tilefetch: downloading {name.text()}, {missing} of {expected.count()} blocks")

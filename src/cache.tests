@@ -12,18 +12,18 @@ with fake_net, Http = client.new_pool(quiet: true), Fs, Disk, FileInfo, FileCont
 // Its blocks are abcd, efgh, ijkl, mnop and qr.
 const tile: Str = "abcdefghijklmnopqr"
 
-fn tile_path() -> Path { "tiles/t2m/2020-01/3.f32" }
+fn own_path() -> Path { "tiles/t2m/archive/2020-01/3.f32" }
 
 fn put_on_disk(contents: [u8]) {
-  io.make_folders("tiles/t2m/2020-01")
-  io.save(tile_path(), contents)
+  io.make_folders("tiles/t2m/archive/2020-01")
+  io.save(own_path(), contents)
 }
 
 // Lends a tile that holds `contents`, with no archive behind it.
 pub fn with_cached(contents: [u8], use: fn(CachedTile)) {
   put_on_disk(contents)
-  kept = Cache.open("tiles", "t2m")
-  use(CachedTile { number: 3, file: io.open(tile_path()), lock: kept.lock })
+  kept = Cache.open("tiles", "t2m", "archive")
+  use(CachedTile { number: 3, file: io.open(own_path()), lock: kept.lock })
 }
 
 fn tile_name() -> TileName {
@@ -31,7 +31,7 @@ fn tile_name() -> TileName {
 }
 
 fn fetch_tile(edit source: Archive, contents: Str = tile) {
-  _ = Cache.open("tiles", "t2m").fetch(edit source, tile_name(), blocks_of(contents, 4))
+  _ = Cache.open("tiles", "t2m", "archive").fetch(edit source, tile_name(), blocks_of(contents, 4))
 }
 
 fn part(start: Size, body: Str, sent: Size? = none, of: Str = tile) -> List<Step> {
@@ -43,7 +43,7 @@ fn part(start: Size, body: Str, sent: Size? = none, of: Str = tile) -> List<Step
 fn ranges_asked(replies: [List<Step>], contents: Str = tile) -> Text {
   heard = play(replies, source => fetch_tile(edit source, contents))
   expect heard.all(request => request.path == "/t2m/2020-01/3.f32")
-  expect io.read_text(tile_path()) == contents
+  expect io.read_text(own_path()) == contents
   heard.map(request => Text(request.range?.strip_prefix("bytes=") else "all")).join(" ")
 }
 
@@ -55,6 +55,33 @@ test "a fresh tile takes one request, and a whole one none" {
 test "only blocks that are absent or damaged are asked for" {
   put_on_disk("abcdeXghijklmn")
   expect ranges_asked([part(4, "efgh"), part(12, "mnopqr")]) == "4-7 12-17"
+}
+
+test "blocks are copied from every other folder, and those are left as they were" {
+  others: [(Str, Str)] = [
+    ("tiles/t2m/2020-01/3.f32", "XXXXefghXXXXXXXXXXXXXXXX"),
+    ("tiles/t2m/first/2020-01/3.f32", "XXXXXXXXijklmn"),
+    ("tiles/t2m/second/2020-01/3.f32", "XXXXXXXXXXXXXXXXqrst"),
+    ("tiles/t2m/third/2020-02/3.f32", ""),
+    ("tiles/t2m/.DS_Store", ""),
+  ]
+  for (path, contents) in others { Fs.write_file(path, contents) }
+  put_on_disk("abcdX")
+
+  expect ranges_asked([part(12, "mnop")]) == "12-15"
+  for (path, contents) in others { expect Fs.files.get(path) == contents.bytes }
+}
+
+test "another folder's tile that can't be read is reported, but only if a block is missing" {
+  other = "tiles/t2m/other/2020-01/3.f32"
+  Fs.write_file(other, tile)
+  Fs.denied.push(other)
+  _ = play([], source => {
+    expect fetch_tile(edit source) fails io.Error { reason: :denied, .. }
+  })
+
+  put_on_disk(tile)
+  expect ranges_asked([]) == ""
 }
 
 // It has 1,100 blocks, no two alike, and the last is short.
@@ -82,10 +109,10 @@ test "a large tile is resumed from wherever it was cut" {
 test "a tile that's cut after its check can't be read" {
   put_on_disk(tile)
   _ = play([], source => {
-    kept = Cache.open("tiles", "t2m")
+    kept = Cache.open("tiles", "t2m", "archive")
     cached = kept.fetch(edit source, tile_name(), blocks_of(tile, 4))
     expect cached.read(ByteRange { start: 2, end: 6 }) == "cdef".bytes
-    io.open_to_write(tile_path()).resize(5)
+    io.open_to_write(own_path()).resize(5)
     expect cached.read(ByteRange { start: 2, end: 6 }) fails io.Error { reason: :changed, .. }
   })
 }
@@ -129,6 +156,6 @@ test "an answer for other bytes is of no use" {
 test "a block that never matches is never written, and the next run keeps those before it" {
   replies = [part(0, "abcdXfgh")] + List.filled(7, part(4, "Xfgh"))
   _ = play(replies, source => { expect fetch_tile(edit source) fails Unavailable { .. } })
-  expect io.read_text(tile_path()) == "abcd"
+  expect io.read_text(own_path()) == "abcd"
   expect ranges_asked([part(4, tile[4..])]) == "4-17"
 }

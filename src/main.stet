@@ -1,8 +1,11 @@
 // tilefetch: regional monthly means from a reanalysis archive. README.md shows how to run it.
 import addr
 import cli
+import codec
 import io
+import net
 import settings
+import sha256
 import system
 import time { YearMonth }
 import web
@@ -67,10 +70,21 @@ fn canonical_host(host: Str) -> Text {
   if addr.parse(name) is some(address) { "{address.unmapped()}" } else { name.lower_ascii() }
 }
 
+// Names the archive's folder in the cache. The address is hashed, since it may be long, differ from
+// another only in case, or have a secret in its query. The host and port are for people to read.
+fn archive_name(destination: net.Destination) -> Text {
+  (host, port) = (canonical_host(destination.host), destination.port)
+  (path, query) = destination.path_and_query.cut('?')
+  var address = "{host}:{port}{path.trim_suffix("/")}"
+  if query is some(text) { address.add("?{text}") }
+  "{host.first_bytes(64)}_{port}_{codec.hex(sha256.sha256(address)[..8])}"
+}
+
 fn connect(url: Url?, limit: Limit) -> Archive {
   site = web.site(url else fail BadAddress {}) catch _ { fail BadAddress {} }
   destination = site.destination() else fail BadAddress {}
-  Archive.new(site, limit, Turns.open(state_folder(), canonical_host(destination.host), limit))
+  turns = Turns.open(state_folder(), canonical_host(destination.host), limit)
+  Archive.new(archive_name(destination), site, limit, turns)
 }
 
 fn run(options: Options) {

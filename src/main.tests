@@ -3,8 +3,8 @@ import json
 import sim
 import tasks
 import server/scenarios {
-  CommandResult, FakeResponse, PeerRequest, Peers, peer_address, read_file_bytes, run_command,
-  write_file, set_disk_fault, set_peer, set_peer_deadline, start_command, wait,
+  CommandResult, FakeResponse, PeerRequest, Peers, main_host, peer_address, read_file_bytes,
+  run_command, write_file, set_disk_fault, set_peer, set_peer_deadline, start_command, wait,
 }
 import ./blocks { Checksum, checksums_of }
 import ./tiles { encode_cells }
@@ -127,6 +127,13 @@ fn command(rest: Str) -> Text {
   "--archive {peer_address("archive")} --limit 3 --per 1m --variable t2m --from 2020-01 {rest}"
 }
 
+// Where the fake archive's tile for January is kept, as README.md describes it.
+fn kept_tile(cache: Str, number: Int) -> List<u8>? {
+  address = peer_address("archive").trim_prefix("http://")
+  hash = codec.hex(sha256.sha256(address))[..16]
+  read_file_bytes("{cache}/t2m/{address.replace(":", "_")}_{hash}/2020-01/{number}.f32")
+}
+
 // ## Tests
 
 test "it prints a row for each region and month" {
@@ -163,7 +170,7 @@ test "only the tiles that are needed are fetched, and only once" {
       "t2m/2020-01/3.f32 bytes=0-7",
       "t2m/index.json",
     ]
-    expect read_file_bytes("kept/t2m/2020-01/1.f32") == tile_of(january, 1)
+    expect kept_tile("kept", 1) == tile_of(january, 1)
   })
 }
 
@@ -416,6 +423,18 @@ test "two archives and a mirror share a cache, and nothing is fetched twice" {
   })
 }
 
+test "an archive has one folder however its address is spelled" {
+  address = "{peer_address("archive")}/a".replace("127.0.0.1", "localhost")
+  spelling = each("{address}/", address.replace("localhost", "LocalHost."))
+  with_archive(() => {
+    for url in [address, spelling] {
+      expect run_command(north().replace(peer_address("archive"), url)).stdout == north_table
+    }
+
+    expect main_host().run_function(() => io.list_names("tiles/t2m")).size == 1
+  })
+}
+
 // Each differs from the first in just one way.
 fn addresses() -> List<Text> {
   first = "{peer_address("archive")}/a"
@@ -490,7 +509,7 @@ const north_table: Str = "region,month,mean,cells\nnorth,2020-01,175,4\n"
 fn expect_north_to_finish() {
   expect run_command(north()).stdout == north_table
   for number in 0..2 {
-    expect read_file_bytes("tiles/t2m/2020-01/{number}.f32") == tile_of(january, number)
+    expect kept_tile("tiles", number) == tile_of(january, number)
   }
 }
 
@@ -510,7 +529,7 @@ test "whatever fails, the next run ends with the same tiles and means, within th
 test "after one kill or failed sync, the next run's tiles survive a power cut" {
   (faults, message) = each(
     (
-      "crash(Disk.sync_yielding, 23), power_loss(end_of_command, 1)",
+      "crash(Disk.sync_yielding, 25), power_loss(end_of_command, 1)",
       "downloading t2m/2020-01/1.f32",
     ),
     (
@@ -518,7 +537,7 @@ test "after one kill or failed sync, the next run's tiles survive a power cut" {
       "tiles:",
     ),
     (
-      "error(Disk.sync_yielding, 23, failed(other)), late_power_loss(after_failed_sync, 1)",
+      "error(Disk.sync_yielding, 25, failed(other)), late_power_loss(after_failed_sync, 1)",
       "1.f32:",
     ),
   )
@@ -561,7 +580,7 @@ test "a run that shares only the cache can't change a tile between its check and
 
     // The first run stalls, and meanwhile the archive revises both tiles and another run starts.
     // The stall is shorter than the 30 s after which a save of the history would be given up.
-    operation = each(1..=80)
+    operation = each(1..=100)
     (first, second) = sim.pause_at_file_operation(
       operation,
       10s,
@@ -572,7 +591,7 @@ test "a run that shares only the cache can't change a tile between its check and
       },
     )
 
-    if operation == 80 { expect second is none }  // So no operation was left out.
+    if operation == 100 { expect second is none }  // So no operation was left out.
     revised_table = north_table.replace("175", "350")
     expect first.stdout == north_table or first.stdout == revised_table
     if second is some(run) { expect run.stdout == revised_table }

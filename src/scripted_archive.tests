@@ -56,8 +56,12 @@ pub fn play(
       replies[heard.size - 1]
     },
     () => {
-      var opened =
-        Archive.new(web.site("http://archive:80"), limit, Turns.open("state", "archive", limit))
+      var opened = Archive.new(
+        "archive",
+        web.site("http://archive:80"),
+        limit,
+        Turns.open("state", "archive", limit),
+      )
       program(edit opened)
       true
     },

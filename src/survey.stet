@@ -158,7 +158,7 @@ pub fn answer(edit source: Archive, folder: Path, question: Question) -> List<Ro
       and every index, month in question.months { was_summed(month, sums[index]) }
   }
 
-  kept = Cache.open(folder, question.variable)
+  kept = Cache.open(folder, question.variable, source.name)
   catalog = read_catalog(edit source, question)
   var sums = List<List<Sum>>()
   for index, month in question.months {

@@ -2,6 +2,7 @@
 # Runs the built program over a real socket, on a year of quarter-degree grids. The first run is
 # killed in the middle of a tile, and the second is throttled.
 import csv
+import hashlib
 import math
 import os
 import pathlib
@@ -65,9 +66,13 @@ command = [os.environ["PROGRAM"], "--archive", os.environ["URL"], "--limit", str
 command += ["--variable", "t2m", "--from", "2020-01", "--to", "2020-12"]
 command += [f"--region={name}={','.join(map(str, box))}" for name, box in REGIONS.items()]
 
+address = os.environ["URL"].removeprefix("http://")
+name = f"{address.replace(':', '_')}_{hashlib.sha256(address.encode()).hexdigest()[:16]}"
+folder = pathlib.Path("tiles/t2m", name)
+
 first = subprocess.Popen(command)
 try:
-    partial, deadline = pathlib.Path("tiles/t2m/2020-01/1.f32"), time.monotonic() + 60
+    partial, deadline = folder / "2020-01/1.f32", time.monotonic() + 60
     while not (partial.exists() and partial.stat().st_size == 3 * BLOCK_SIZE):
         assert first.poll() is None and time.monotonic() < deadline, "the first run didn't get there"
         time.sleep(0.01)
@@ -86,7 +91,7 @@ assert all(later - earlier > 1 for earlier, later in zip(times, times[LIMIT:])),
 
 for month in range(1, 13):
     for number in range(4):
-        saved = pathlib.Path(f"tiles/t2m/2020-{month:02}/{number}.f32").read_bytes()
+        saved = (folder / f"2020-{month:02}/{number}.f32").read_bytes()
         assert saved == tile_of(month, number), (month, number)
 
 rows = list(csv.DictReader(table.splitlines()))
