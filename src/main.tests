@@ -526,6 +526,23 @@ test "whatever fails, the next run ends with the same tiles and means, within th
   })
 }
 
+test "whatever fails while another archive's tiles are copied, none is spoiled or fetched again" {
+  Peers.limit = 100
+  (first, second) = ("{peer_address("archive")}/a", "{peer_address("archive")}/b")
+  Peers.layout = Layout { tile_rows: 5, tile_columns: 4 }
+  Peers.others = Map.of_pairs([(first, [grid_of([0, 0, 0])]), (second, [grid_of([0, 1, 0])])])
+  with_archive(() => {
+    _ = tile_requests(first)
+    _ = simulate(() => run_command(north().replace(peer_address("archive"), second)))
+    _ = tile_requests(second)
+    expect tile_requests(first) == []
+
+    // Only the blocks that have cells of the middle third differ.
+    asked = blocks_asked(Peers.requests.filter(request => request.starts_with("b/t2m/2020")))
+    expect asked.all(((_, at)) => 20 <= at < 60)
+  })
+}
+
 test "after one kill or failed sync, the next run's tiles survive a power cut" {
   (faults, message) = each(
     (
@@ -551,6 +568,20 @@ test "after one kill or failed sync, the next run's tiles survive a power cut" {
 test "runs at the same time share the limit and the tiles" {
   with_archive(() => {
     runs = simulate(only: [], () => tasks.map_index(3, _ => run_command(north())))
+    expect runs.all(run => run.stdout == north_table)
+    expect Peers.requests.count(request => request.contains("bytes=")) == 2
+  })
+}
+
+test "runs at the same time against an archive and its mirrors fetch each tile once" {
+  Peers.limit = 9
+  archives = addresses()
+  with_archive(() => {
+    runs = simulate(only: [], () => tasks.map_index(3, number => {
+      arguments = north().replace(peer_address("archive"), archives[number])
+      run_command("XDG_STATE_HOME=/state{number} {arguments}")
+    }))
+
     expect runs.all(run => run.stdout == north_table)
     expect Peers.requests.count(request => request.contains("bytes=")) == 2
   })
