@@ -23,15 +23,34 @@ It prints its progress on standard error, and then the table as CSV:
     south-pole,2020-01,,0
     south-pole,2020-02,,0
 
-- `--limit` and `--per` are the archive's limit, here 30 requests in any minute.
+- `--limit` and `--per` are the archive's limit, which you have to state. Here it's 30 requests in any minute.
 - A region is `NAME=SOUTH,NORTH,WEST,EAST` in degrees. It runs eastward from WEST, so `-5,5,160,-150`
   crosses the date line. It has the cells whose centers are inside it or on its edge. Its edges may have
   up to six decimal places, and are never moved.
-- `mean` is empty if no cell had data, and `cells` is how many were used.
-- The cache of tiles is ./tiles, or the folder given by `--cache`. Recent requests are remembered in
-  `$XDG_STATE_HOME/tilefetch` or `~/.local/state/tilefetch`, so that the limit holds across runs.
+- `mean` is empty if no cell had data, and `cells` is how many were used. A region whose only data is on
+  a pole, where the cosine is zero, gets those cells' plain mean.
+- The cache of tiles is ./tiles, or the folder given by `--cache`.
 - It exits with 1 if the archive couldn't supply the data, 2 for a wrong option, and 3 for trouble
   with its own files. To resume, run the same command again.
+
+## The limit and retry delays
+
+So that the limit holds across runs, recent requests are remembered in HOST.json in the state folder,
+which is `$XDG_STATE_HOME/tilefetch` or `~/.local/state/tilefetch`.
+- The limit is kept for each host and state folder. Archives on one host count each other's requests. An
+  archive's alias, its IP address, a second computer, or a relative `XDG_STATE_HOME` in another working
+  folder each get the whole limit again.
+- Requests are remembered for the longest `--per` that any run has given for that host. A longer one than
+  ever before can't count older requests, so its first period may go over the limit.
+- A retry delay is obeyed however long it is, by later runs too, though one of over 31 years is read as
+  31 years. If it can't be saved, the run says so and waits it out before it fails. A later run can't know
+  of it if that one is killed.
+- A delay that the program never got to read isn't obeyed. That happens if a run is killed while the reply
+  is arriving, if the reply's headers are cut off, far too large or have a malformed length, or if a
+  redirect's body breaks off. A reply that's known to be a 429 still gets a whole period.
+
+**To clear a mistaken delay,** stop any run that's waiting, and in HOST.json change the date after
+`"paused_until":` to `null`, with no quotes. Don't remove the file, or the recent requests are forgotten too.
 
 ## The cache
 
@@ -50,6 +69,8 @@ When an archive revises a tile, only the changed blocks are fetched, and they re
 
 ## The archive
 
+This is the only format that's read, so an archive of NetCDF or GRIB files, or of hourly values, won't do.
+
 `VARIABLE/index.json` gives the cells' centers, how the grid is cut into tiles, and the SHA-256 of
 each block of each tile:
 
@@ -67,6 +88,8 @@ The index's coordinates are rounded to six places. One that's then no more than 
 thousandth of a degree is that thousandth, for every purpose, so 45.099998474121094 is 45.1. Any other
 stays as it is, even if a 32-bit float once moved it. An index in which two rows or two columns come to
 the same place is refused.
+
+The index has no size limit and is held in memory, so one that never ends would use that up.
 
 ## How sure it is
 

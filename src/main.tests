@@ -3,8 +3,9 @@ import json
 import sim
 import tasks
 import server/scenarios {
-  CommandResult, FakeResponse, PeerRequest, Peers, main_host, peer_address, read_file_bytes,
-  run_command, write_file, set_disk_fault, set_peer, set_peer_deadline, start_command, wait,
+  CommandResult, FakeResponse, PeerRequest, Peers, main_host, peer_address, read_file,
+  read_file_bytes, run_command, write_file, set_disk_fault, set_peer, set_peer_deadline,
+  start_command, wait,
 }
 import ./blocks { Checksum, checksums_of }
 import ./tiles { encode_cells }
@@ -692,6 +693,24 @@ test "a run that's killed during a retry delay leaves the rest of it to the next
     // `run_command` would give up after a day.
     second = start_command(north())
     expect second.wait_for_exit(101h) == 0 and second.stdout() == north_table
+  })
+}
+
+test "a mistaken delay is cleared as README.md says, and its request still counts" {
+  Peers.next_delay = 100_000h
+  with_archive(() => {
+    first = start_command(north())
+    wait(10s)
+    first.signal(:kill)
+    Peers.paused_until = Moment.epoch()
+
+    file = "/state/tilefetch/127.0.0.1.json"
+    history = read_file(file) else panic("the delay is saved")
+    end = json.decode<pace.History>(history).paused_until else panic("the delay is saved")
+    write_file(file, history.replace("\"paused_until\":\"{end}\"", `"paused_until":null`))
+
+    expect run_command(north()).stdout == north_table
+    expect Peers.times.map(time => (time - Peers.times[0]) / 1m) == [0, 0, 0, 1]
   })
 }
 
