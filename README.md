@@ -101,13 +101,13 @@ Proved, for any size of grid, limit or delay:
   exactly the cells that are in its region's box, from all of that month's tiles, each with the value that
   the tile holds and its own latitude's weight. Reading the options and the index's JSON, the order of
   the checksums, the files' names and writing the CSV are only tested.
-- **Coordinates.** Once it's rounded to six places, a coordinate is moved to a thousandth that's within
-  0.00002, and otherwise isn't moved. That this undoes a 32-bit float's error is only tested, for every
-  thousandth from -180 to 360.
-- **What's on disk.** A block that's found there is trusted, or copied from another archive's tile, if and
-  only if it has this archive's SHA-256. The only tile that a fetch opens to write, or removes, is the one
-  in its own folder. That each archive gets its own folder, and that all the others are looked in, are
-  only tested.
+- **Coordinates.** Once it's rounded to six places, a coordinate that's accepted is moved to a thousandth
+  that's within 0.00002, and otherwise isn't moved. That this undoes a 32-bit float's error is only tested,
+  for every thousandth from -180 to 360.
+- **What's on disk.** A block that's found there is trusted if and only if it has this archive's SHA-256,
+  and the same goes for copying a missing one from another archive's tile. The only tile that a fetch
+  opens to write, or removes, is the one in its own folder. That each archive gets its own folder, and
+  that all the others are looked in, are only tested.
 - **Downloads.** A requested range lies within its tile and overlaps no verified block. Only blocks with
   the right SHA-256 are written, each in its own place. A tile is only used once every block was found
   on disk or written. Writing the Range header, and that a download gets to its end, are only tested.

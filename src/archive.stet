@@ -42,6 +42,17 @@ fn read_delays(value: [u8], sent: Moment) -> List<Duration> {
     }
   }
 
+  // None is made up, so what can't be read is never taken for a short delay.
+  claim every delay in result {
+    parts = value.split(',').list()
+    time.parse_retry_after(value, sent, forever) == delay
+      or (any part in parts { time.parse_retry_after(part.trim(), sent, forever) == delay })
+      or any at in 1..parts.size {
+        time.parse_retry_after(concat([parts[at - 1], ",", parts[at]]).trim(), sent, forever)
+          == delay
+      }
+  }
+
   if time.parse_retry_after(value, sent, forever) is some(delay) { return [delay] }
 
   parts = value.split(',').list()
