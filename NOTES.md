@@ -1,8 +1,7 @@
 # Notes
 
 ## Open questions
-- **Should a Retry-After that's only partly readable, such as `2, soon`, get a whole period too?** It's
-  taken as two headers would be, so the wait is 2 seconds.
+None.
 
 ## Rules that must always hold
 1. I never download again what was verified in my cache, whichever archives I use in between.
@@ -14,13 +13,25 @@
 6. The archive never gets more requests from me in any window than its limit allows, even if I stop
    a run and start another. README.md says which runs count as mine.
 7. Once the program has read a delay, the archive hears nothing until it's over.
+8. A season or a year never gets a mean from only some of its months.
+9. A month or year with no mean is never taken for zero, in a period or in a baseline.
+10. No tile is requested that no row needs.
 
 ## Other rules
 - NaN and the infinities are missing cells too, whatever the fill value is.
 - A region that has no cell's center in it gets a row with no mean and 0 cells.
-- Rows come region by region, in the order given, and then by month. Two regions can't share a name.
-- A mean is printed to the precision of a 32-bit float, as the cells are.
-- If any month isn't in the index, no tile is fetched. If anything fails, no table is printed.
+- Rows come region by region, in the order given, and then in order of time. Two regions can't share a name.
+- A winter belongs to the year of its January. Only periods that lie wholly within `--from` and `--to` get
+  rows. The months left over are named on standard error, and it's a wrong option if no period is whole.
+- A period's mean is the average of its monthly means, weighted by their days, and its `cells` is the
+  fewest that any of them used.
+- A baseline is the plain average of the same period's means in those of its years that have one. It's
+  empty if they're fewer than four fifths of its years, and an anomaly is empty if either figure is.
+- A mean, a baseline and an anomaly are printed to the precision of a 32-bit float, as the cells are, and
+  nothing is rounded before that. If the mean and the baseline print the same, the anomaly is 0. An anomaly
+  that's too large for a 32-bit float is printed as a 64-bit one.
+- If a month that some row needs isn't in the index, the earliest is named and no tile is fetched. The
+  winter of 0000 needs -0001-12, which no index has. If anything fails, no table is printed.
 - Every run reads the index afresh, which costs one request, so it needs the archive even when all
   its tiles are on disk.
 - A run that lacks a block stops if another archive's copy of that tile is there but can't be read,
@@ -33,7 +44,8 @@
   written. Runs that share a host's limit take turns, as do runs for one variable in one cache. From one
   run to the next the limit relies on the computer's date.
 - If a reply names several delays, in Retry-After headers of their own or joined by commas, the longest
-  counts. That goes for dates as well as seconds, and a part that can't be read is passed over.
+  counts. That goes for dates as well as seconds, and a part that can't be read is passed over, so
+  `2, soon` waits 2 seconds.
 - A reply that names no delay that can be read is given a whole period if it's a 429, or if it has a
   Retry-After and its status is 400 or above. Any other holds nothing back.
 - After a 408, 425, 429 or 5xx, a minute's silence, a broken connection or a wrong checksum, it tries
