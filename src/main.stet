@@ -1,4 +1,4 @@
-// tilefetch: regional monthly means from a reanalysis archive. README.md shows how to run it.
+// tilefetch: regional means from a reanalysis archive. README.md shows how to run it.
 import addr
 import cli
 import codec
@@ -11,9 +11,11 @@ import time { YearMonth }
 import web
 import ./archive { Archive }
 import ./pace { Limit, Period, Requests }
+import ./periods { Unit }
+import ./questions { Question }
 import ./regions { Region }
 import ./report
-import ./survey { NotSupplied, Question }
+import ./survey { NotSupplied }
 import ./turns { DamagedHistory, Interrupted, Turns }
 
 // Every request goes through the one function that waits for a turn.
@@ -27,7 +29,7 @@ fn is_variable(name: Str) -> Bool {
     and name.bytes.all(byte => byte.is_letter() or byte.is_digit() or byte is '_' | '-')
 }
 
-// Downloads a variable's tiles, and prints each region's monthly means as CSV.
+// Downloads a variable's tiles, and prints each region's means as CSV.
 data Options {
   archive: cli.Setting,   // the archive's address
   limit: Requests,        // the most requests that the archive allows in one period
@@ -35,10 +37,13 @@ data Options {
   variable: Variable,     // the archive's name for the variable, such as t2m
   from: YearMonth,        // the first month
   to: YearMonth,          // the last month
+  unit: Unit = :month,    // the period that each row is for
   regions: List<Region>,  // NAME=SOUTH,NORTH,WEST,EAST in degrees, once for each region
   cache: cli.File?,       // where to keep the tiles, if not in ./tiles
 }
   where from <= to, "--from is after --to",
+    not periods.within(unit, from, to).is_empty(),
+    "--by needs a whole period between --from and --to",
     not regions.is_empty(), "--region is needed",
     Set.of(regions.map(region => region.name)).size == regions.size,
     "two regions have the same name"
@@ -49,6 +54,7 @@ Options is cli.Cli {
   variable as "--variable NAME",
   from as "--from YYYY-MM",
   to as "--to YYYY-MM",
+  unit as "--by",
   regions as "--region BOX",
   cache as "--cache FOLDER"
 }
@@ -87,19 +93,27 @@ fn connect(url: Url?, limit: Limit) -> Archive {
   Archive.new(archive_name(destination), site, limit, turns)
 }
 
+fn warn_of_left_over(unit: Unit, months: [YearMonth]) {
+  if months.is_empty() { return }
+  names = months.map(month => "{month}").join(", ")
+  io.print_error("tilefetch: left over, as not part of a whole {unit.name}: {names}")
+}
+
 fn run(options: Options) {
   question = Question {
     variable: options.variable,
-    months: options.from.through(options.to),
+    periods: periods.within(options.unit, options.from, options.to),
     regions: options.regions,
   }
+
+  warn_of_left_over(options.unit, periods.left_over(options.unit, options.from, options.to))
 
   folder: Path = if options.cache is some(chosen) { chosen.path() } else { "tiles" }
   limit = Limit { requests: options.limit, per: options.per }
 
   var source = connect(settings.parse_url(options.archive.setting()), limit)
   rows = survey.answer(edit source, folder, question)
-  io.with_stdout(print => print(report.to_csv(rows)))
+  io.with_stdout(print => print(report.to_csv(options.unit, rows)))
 }
 
 fn report_error(exit_code: u8, message: Str) -> u8 {

@@ -47,10 +47,12 @@ fn tile_of(grid: Grid, number: Int, layout: Layout = Layout {}) -> List<u8> {
 // The name of the month that comes `index` months after January 2020.
 fn month_name(index: Int) -> Text { "{2020 + index / 12}-{(index % 12 + 1).zero_pad(2)}" }
 
-// `grids` has a grid for each month from January 2020. An address in `others` serves its own.
+// `grids` has a grid for each of `months`, or else for each month from January 2020. An address in
+// `others` serves its own.
 shared type FakeArchive {
   layout: Layout = Layout {},
   grids: List<Grid> = [january, january.map(value => if value == fill { 0 } else { value * 2 })],
+  months: List<Text>? = none,
   others: Map<Text, List<Grid>> = Map(),
   limit: Int = 3,  // requests a minute, as `command` says
   requests: List<Text> = [],
@@ -59,10 +61,15 @@ shared type FakeArchive {
   paused_until: Moment = Moment.epoch(),
 }
 
+fn FakeArchive.month_names(self, count: Size) -> List<Text> {
+  @months else List.filled_by(count, month_name)
+}
+
 fn FakeArchive.index(self, grids: [Grid]) -> Text {
+  names = @month_names(grids.size)
   var months = Map<Text, List<List<Checksum>>>()
   for index, grid in grids {
-    months[month_name(index)] = List.filled_by(
+    months[names[index]] = List.filled_by(
       @layout.number_at(grid.size - 1) + 1,
       number => checksums_of(tile_of(grid, number, @layout), block_size),
     )
@@ -99,7 +106,7 @@ FakeArchive is Peers {
     match request.route[variable_at + 1..] {
       ["index.json"] => FakeResponse { body: @index(grids) }
       [month, file] => {
-        index = List.filled_by(grids.size, month_name).find(month) else panic("that's no month")
+        index = @month_names(grids.size).find(month) else panic("that's no month")
         number = file.trim_suffix(".f32").to_int() else panic("that's no tile")
         tile = tile_of(grids[index], number, @layout)
         [some(first), some(last)] = range.trim_prefix("bytes=").split('-').map(end => end.to_int())
@@ -353,6 +360,9 @@ test "a mistake on the command line sends nothing" {
     ("a=0,0,0,0", "alps=45.099998474,47.9,5.1,16.2", "--region"),
     ("a=0,0,0,0", "arctic=80,90.00001,0,360", "--region"),
     ("t2m", "..", "--variable"),
+    ("--to 2020-01", "--to 2020-04 --by season", "--by"),
+    ("2020-01 --to 2020-01", "2020-02 --to 2021-11 --by year", "--by"),
+    ("--to 2020-01", "--to 2020-12 --by week", "--by"),
     ("--limit 3", "--limit 0", "--limit"),
     ("--per 1m", "--per 0s", "--per"),
     ("http:", "ftp:", "--archive"),
@@ -370,6 +380,92 @@ test "a cache that can't be written is reported" {
     write_file(file, "not a folder\n")
     run = run_command(command("--to 2020-01 --region a=0,0,0,0 {option}"))
     expect run.exit_code == 3 and run.stderr.contains(file) and run.stdout == ""
+  })
+}
+
+// ## Seasons and years
+
+// Gives the archive these months. Their cells are on the equator at 0, 1, 2 … degrees, in one tile.
+fn stock_archive(months: [(Text, Grid)]) {
+  width = months[0].1.size
+  Peers.limit = 1000
+  Peers.layout = Layout {
+    latitudes: [0.0],
+    longitudes: List.filled_by(width, at => F64(at)),
+    tile_columns: width,
+  }
+
+  Peers.months = months.map(month => month.0)
+  Peers.grids = months.map(month => month.1)
+}
+
+fn ask(options: Str) -> CommandResult {
+  run_command("--archive {peer_address("archive")} --limit 1000 --per 1m --variable t2m {options}")
+}
+
+// The month of each tile that has been requested.
+fn months_requested() -> List<Text> {
+  Peers.requests.filter(request => request.contains("bytes=")).map(request => copy request[4..11])
+}
+
+// One cell from 2019-12 to 2021-02, which is 0 except in the Februaries.
+fn stock_two_winters() {
+  var months: List<(Text, Grid)> = [("2019-12", [0])]
+  for index in 0..14 {
+    months.push(
+      (
+        month_name(index),
+        [
+          match index {
+            1 => 91
+            13 => 90
+            else => 0
+          },
+        ],
+      )
+    )
+  }
+
+  stock_archive(months)
+}
+
+test "each whole season gets a row, and the months left over are named" {
+  run_as_written()  // Shorter tests try this command with damaged input.
+  stock_two_winters()
+  with_archive(() => {
+    run = ask("--region a=0,0,0,0 --from 2019-11 --to 2021-03 --by season")
+    expect run.exit_code == 0
+    expect run.stdout == """
+      region,season,mean,cells
+      a,2020-DJF,29,1
+      a,2020-MAM,0,1
+      a,2020-JJA,0,1
+      a,2020-SON,0,1
+      a,2021-DJF,28,1
+
+      """
+    expect run.stderr.lines()[0]
+      == "tilefetch: left over, as not part of a whole season: 2019-11, 2021-03"
+  })
+}
+
+test "a year needs only its own twelve months" {
+  run_as_written()  // Shorter tests try this command with damaged input.
+  stock_two_winters()
+  with_archive(() => {
+    run = ask("--region a=0,0,0,0 --from 2019-11 --to 2021-03 --by year")
+    expect run.stdout == "region,year,mean,cells\na,2020,7.2103825,1\n"
+    expect run.stderr.contains("whole year: 2019-11, 2019-12, 2021-01, 2021-02, 2021-03\n")
+    expect months_requested() == List.filled_by(12, month_name)
+  })
+}
+
+test "a season has its months' fewest cells, and no mean if one of them has none" {
+  stock_archive([("2020-03", [1, 3]), ("2020-04", [2, fill]), ("2020-05", [4, 6])])
+  with_archive(() => {
+    run = ask("--region a=0,0,0,1 --region b=0,0,1,1 --from 2020-03 --to 2020-05 --by season")
+    expect run.stdout == "region,season,mean,cells\na,2020-MAM,3.0108695,1\nb,2020-MAM,,0\n"
+    expect not run.stderr.contains("left over")
   })
 }
 

@@ -1,9 +1,11 @@
 import ./angles { Latitude }
+import ./means { Sum }
 
 fn line_for(region: Str, cell: F32) -> Text {
   var sum = Sum.new()
   sum.add(cell, -9999.0, means.weight_at(33))
-  text = to_csv([Row { region, month: YearMonth { year: 2020, month: 1 }, sum }])
+  average = Average { mean: sum.mean(), cells: sum.cells }
+  text = to_csv(:month, [Row { region, period: Period { year: 2020, part: :month(1) }, average }])
   text.strip_prefix("region,month,mean,cells\n") else panic("there's a header")
 }
 
@@ -24,7 +26,7 @@ test "the mean of one cell reads back as that cell" (cell: F32) {
 fn printed_mean(cells: [(Latitude, F32)]) -> Text {
   var sum = Sum.new()
   for (latitude, value) in cells { sum.add(value, -9999.0, means.weight_at(latitude)) }
-  mean_text(sum)
+  mean_text(sum.mean())
 }
 
 test "a region that's dry except on the pole has a mean of zero" {

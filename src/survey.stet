@@ -2,31 +2,31 @@
 // cells.
 import time { YearMonth }
 import ./archive { Archive, Setback, TileName, Unavailable }
+import ./averages { Series }
 import ./cache { Cache, CachedTile }
 import ./catalogs { Catalog, InvalidIndex }
 import ./means { Sum, Term }
+import ./questions { Question }
 import ./regions { Region }
 import ./report { Row }
 import ./tiles { Tile }
-
-pub data Question { variable: Text, months: List<YearMonth>, regions: List<Region> }
 
 // Says which file the archive couldn't supply, and why.
 pub data NotSupplied { file: Text, reason: Text }
 
 // A month that's absent is noticed now, before any of the limit is spent on tiles.
-fn read_catalog(edit source: Archive, question: Question) -> Catalog {
+fn read_catalog(edit source: Archive, variable: Str, months: [YearMonth]) -> Catalog {
   claim if succeeds {
     last catalogs.parse returned parsed and identical(result, parsed)
   }
 
-  file = "{question.variable}/index.json"
-  catalog = catalogs.parse(source.index(question.variable)) catch Unavailable { reason }
+  file = "{variable}/index.json"
+  catalog = catalogs.parse(source.index(variable)) catch Unavailable { reason }
       | InvalidIndex { reason } {
     fail NotSupplied { file, reason }
   }
 
-  if question.months.first_where(month => not catalog.months.has(month)) is some(absent) {
+  if months.first_where(month => not catalog.months.has(month)) is some(absent) {
     fail NotSupplied { file, reason: "the archive has no data for {absent}" }
   }
 
@@ -92,6 +92,12 @@ fn sum_month(
       and listed.get(name.number) == checksums
   }
 
+  // A tile that no region has a cell in isn't fetched.
+  claim before Cache.fetch(_, _, name, _) {
+    catalog.tiles.get(name.number) is some(tile)
+      and any region in question.regions { tile.overlaps(region) }
+  }
+
   expected = catalog.months.get(month) else panic("read_catalog has checked the months")
   var sums = List.filled(question.regions.size, Sum.new())
   for number, tile in catalog.tiles {
@@ -116,24 +122,41 @@ fn sum_month(
   sums
 }
 
-// `sums` has a list for each month, with a sum for each region.
-fn to_rows(question: Question, sums: [List<Sum>]) -> List<Row> {
-  claim result.size == question.regions.size * question.months.size
+// `sums` has a list for each of the months, with a sum for each region.
+fn series_of(months: [YearMonth], sums: [List<Sum>], at: Size) -> Series {
+  claim if months.all_distinct(month => month) {
+    every index, month in months { identical(result.get(month), sums[index][at]) }
+  }
+
+  var series = Series()
+  for index, month in months { series[month] = sums[index][at] }
+  series
+}
+
+fn region_rows(question: Question, region: Str, series: Series) -> List<Row> {
+  claim result.size == question.periods.size
+  claim every index, period in question.periods {
+    identical(result[index], Row { region, period, average: averages.over_period(series, period) })
+  }
+
+  question.periods.map(period => Row {
+    region,
+    period,
+    average: averages.over_period(series, period),
+  })
+}
+
+fn to_rows(question: Question, months: [YearMonth], sums: [List<Sum>]) -> List<Row> {
+  claim result.size == question.regions.size * question.periods.size
   claim every at, region in question.regions {
-    every index, month in question.months {
-      identical(result[at * question.months.size + index], Row {
-        region: region.name,
-        month,
-        sum: sums[index][at],
-      })
+    every index, row in region_rows(question, region.name, series_of(months, sums, at)) {
+      identical(result[at * question.periods.size + index], row)
     }
   }
 
   var rows = List<Row>()
   for at, region in question.regions {
-    for index, month in question.months {
-      rows.push(Row { region: region.name, month, sum: sums[index][at] })
-    }
+    rows.append(region_rows(question, region.name, series_of(months, sums, at)))
   }
 
   rows
@@ -143,30 +166,35 @@ spec fn was_summed(month: YearMonth, sums: [Sum]) -> Bool {
   any sum_month(month: summed) returned found { summed == month and identical(found, sums) }
 }
 
-// Returns a row for each region and month. Tiles are kept in `folder`.
+// Returns a row for each region and period. Tiles are kept in `folder`.
 pub fn answer(edit source: Archive, folder: Path, question: Question) -> List<Row> {
   claim before sum_month(catalog: used, question: asked) {
     asked == question and last read_catalog returned catalog and identical(used, catalog)
   }
 
-  // Each month's rows come from that month's sums.
+  // No tile is requested that no row needs.
+  claim before Cache.fetch(_, _, name, _) { question.needs(name.month) }
+
+  // The rows come from each month's own sums.
   claim if succeeds {
-    last to_rows(asked, sums) returned rows
+    last to_rows(asked, needed, sums) returned rows
       and asked == question
+      and needed == question.months()
       and identical(result, rows)
-      and sums.size == question.months.size
-      and every index, month in question.months { was_summed(month, sums[index]) }
+      and sums.size == needed.size
+      and every index, month in needed { was_summed(month, sums[index]) }
   }
 
+  months = question.months()
   kept = Cache.open(folder, question.variable, source.name)
-  catalog = read_catalog(edit source, question)
+  catalog = read_catalog(edit source, question.variable, months)
   var sums = List<List<Sum>>()
-  for index, month in question.months {
+  for index, month in months {
     invariant sums.size == index
-    invariant every done in 0..index { was_summed(question.months[done], sums[done]) }
+    invariant every done in 0..index { was_summed(months[done], sums[done]) }
 
     sums.push(sum_month(edit source, kept, catalog, question, month))
   }
 
-  to_rows(question, sums)
+  to_rows(question, months, sums)
 }
