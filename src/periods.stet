@@ -13,9 +13,11 @@ pub table Season | label: Str | last_month: Month {
 // What's the same about a period from one year to the next.
 pub type PartOfYear = month(Month) | season(Season) | year
 
-// A winter belongs to the year of its January. There's no month before the year 0, so that has
-// none.
-pub data Period { year: Year, part: PartOfYear } where year > 0 or part != :season(:winter)
+// A winter belongs to the year of its January.
+pub data Period { year: Year, part: PartOfYear } where exists(year, part)
+
+// The winter of the year 0 would begin before the calendar does.
+pub fn exists(year: Year, part: PartOfYear) -> Bool { year > 0 or part != :season(:winter) }
 
 pub Period is Shown {
   fn text(self) -> Text {
