@@ -10,6 +10,7 @@ import system
 import time { YearMonth }
 import web
 import ./archive { Archive }
+import ./baselines { Baseline }
 import ./pace { Limit, Period, Requests }
 import ./periods { Unit }
 import ./questions { Question }
@@ -38,6 +39,7 @@ data Options {
   from: YearMonth,        // the first month
   to: YearMonth,          // the last month
   unit: Unit = :month,    // the period that each row is for
+  baseline: Baseline?,    // the years to compare each period with, such as 1991-2020
   regions: List<Region>,  // NAME=SOUTH,NORTH,WEST,EAST in degrees, once for each region
   cache: cli.File?,       // where to keep the tiles, if not in ./tiles
 }
@@ -55,6 +57,7 @@ Options is cli.Cli {
   from as "--from YYYY-MM",
   to as "--to YYYY-MM",
   unit as "--by",
+  baseline as "--baseline FIRST-LAST",
   regions as "--region BOX",
   cache as "--cache FOLDER"
 }
@@ -103,6 +106,7 @@ fn run(options: Options) {
   question = Question {
     variable: options.variable,
     periods: periods.within(options.unit, options.from, options.to),
+    baseline: options.baseline,
     regions: options.regions,
   }
 

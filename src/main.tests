@@ -21,6 +21,7 @@ data Layout {
   longitudes: List<F64> = [0.0, 90.0, 180.0, 270.0],
   tile_rows: Int = 3,
   tile_columns: Int = 3,
+  divisor: F32 = 1.0,  // 10 if the grids are in tenths
 }
 
 const fill = -9999
@@ -38,7 +39,9 @@ fn Layout.number_at(self, at: Int) -> Int {
 fn tile_of(grid: Grid, number: Int, layout: Layout = Layout {}) -> List<u8> {
   var cells = List<F32>()
   for at, value in grid {
-    if layout.number_at(at) == number { cells.push(F32(value)) }
+    if layout.number_at(at) == number {
+      cells.push(if value == fill { F32(fill) } else { F32(value) / layout.divisor })
+    }
   }
 
   encode_cells(cells)
@@ -363,6 +366,8 @@ test "a mistake on the command line sends nothing" {
     ("--to 2020-01", "--to 2020-04 --by season", "--by"),
     ("2020-01 --to 2020-01", "2020-02 --to 2021-11 --by year", "--by"),
     ("--to 2020-01", "--to 2020-12 --by week", "--by"),
+    ("2020-01 --to 2020-01", "2024-07 --to 2024-07 --baseline 2020-1991", "--baseline"),
+    ("--to 2020-01", "--to 2020-01 --baseline 2020", "--baseline"),
     ("--limit 3", "--limit 0", "--limit"),
     ("--per 1m", "--per 0s", "--per"),
     ("http:", "ftp:", "--archive"),
@@ -466,6 +471,88 @@ test "a season has its months' fewest cells, and no mean if one of them has none
     run = ask("--region a=0,0,0,1 --region b=0,0,1,1 --from 2020-03 --to 2020-05 --by season")
     expect run.stdout == "region,season,mean,cells\na,2020-MAM,3.0108695,1\nb,2020-MAM,,0\n"
     expect not run.stderr.contains("left over")
+  })
+}
+
+// ## Baselines
+
+fn stock_julys() {
+  stock_archive([
+    ("1991-07", [100, 100, 10, 1]),
+    ("1992-07", [110, fill, 20, 1]),
+    ("1993-07", [fill, fill, 30, 1]),
+    ("1994-07", [120, 120, 40, 1]),
+    ("1995-07", [150, 150, 50, 1]),
+    ("2024-07", [135, 135, fill, 1]),
+    ("2024-08", [0, 0, 0, 1]),
+  ])
+  Peers.layout.divisor = 10.0
+}
+
+const four_regions: Str =
+  "--region a=0,0,0,0 --region b=0,0,1,1 --region c=0,0,2,2 --region d=0,0,3,3"
+
+test "a July is compared with the baseline's Julys that have a mean" {
+  run_as_written()  // Shorter tests try this command with damaged input.
+  stock_julys()
+  with_archive(() => {
+    expect ask("{four_regions} --from 2024-07 --to 2024-07 --baseline 1991-1995").stdout == """
+      region,month,mean,cells,baseline,years,anomaly
+      a,2024-07,13.5,1,12,4,1.5
+      b,2024-07,13.5,1,,3,
+      c,2024-07,,0,3,5,
+      d,2024-07,0.1,1,0.1,5,0
+
+      """
+    expect months_requested() == ["1991-07", "1992-07", "1993-07", "1994-07", "1995-07", "2024-07"]
+  })
+}
+
+test "the earliest needed month that the archive lacks is named before any tile is fetched" {
+  (options, absent) = each(
+    ("--from 2024-07 --to 2024-08 --baseline 1991-1995", "1991-08"),
+    ("--from 2024-06 --to 2024-07 --baseline 1991-1995", "1991-06"),
+    ("--from 1990-07 --to 1990-07 --baseline 1991-1996", "1990-07"),
+    ("--from 2024-07 --to 2024-07 --baseline 0000-9999", "0000-07"),
+    ("--from 2023-12 --to 2024-02 --by season --baseline 0001-0001", "0000-12"),
+    ("--from 2023-09 --to 2024-02 --by season --baseline 0000-1991", "-0001-12"),
+  )
+  stock_julys()
+  with_archive(() => {
+    expect ask("{four_regions} {options}") == CommandResult {
+      exit_code: 1,
+      stderr: "tilefetch: t2m/index.json: the archive has no data for {absent}\n",
+    }
+
+    expect months_requested() == []
+  })
+}
+
+test "a baseline's winters begin in the December before, and are fetched once" {
+  run_as_written()  // Shorter tests try this command with damaged input.
+  stock_two_winters()
+  with_archive(() => {
+    winter = "--region a=0,0,0,0 --from 2020-12 --to 2021-02 --by season"
+    for requests in [7, 8] {
+      expect ask("{winter} --baseline 2020-2021").stdout
+        == "region,season,mean,cells,baseline,years,anomaly\na,2021-DJF,28,1,28.5,2,-0.5\n"
+      expect Peers.requests.size == requests
+    }
+
+    expect months_requested() == ["2019-12", "2020-01", "2020-02", "2020-12", "2021-01", "2021-02"]
+    expect Peers.requests.last() == "t2m/index.json"
+
+    run = ask("{winter} --baseline 2019-2021")
+    expect run.exit_code == 1 and run.stderr.contains("2018-12")
+  })
+}
+
+test "a cache that can't be written is reported before a baseline is looked for" {
+  with_archive(() => {
+    write_file("notes.txt", "not a folder\n")
+    winter = "--region alps=45.1,47.9,5.1,16.2 --from 2019-12 --to 2020-02 --by season"
+    run = ask("{winter} --baseline 2025-2025 --cache notes.txt")
+    expect run.exit_code == 3 and run.stderr.contains("notes.txt") and run.stdout == ""
   })
 }
 

@@ -47,3 +47,15 @@ test "a cell on a pole never changes a mean that has any other cell" (
 test "cells that are all on a pole have their plain mean, however large or small" (cell: F32) {
   expect printed_mean([(90, cell), (-90, cell)]) == printed_mean([(0, cell)])
 }
+
+test anomaly_text {
+  13.5, 12.0             => "1.5"
+  0.0, 0.5               => "-0.5"
+  none, 3.0              => ""
+  3.0, none              => ""
+  none, none             => ""
+  0.1, 0.100000001       => "0"
+  288.000001, 288.000002 => "0"
+  288.10001, 288.0       => "0.10001"  // Rounding the mean first would give 0.1000061.
+  3e38, -3e38            => "6e+38"
+}

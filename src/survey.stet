@@ -3,9 +3,11 @@
 import time { YearMonth }
 import ./archive { Archive, Setback, TileName, Unavailable }
 import ./averages { Series }
+import ./baselines { Normal }
 import ./cache { Cache, CachedTile }
 import ./catalogs { Catalog, InvalidIndex }
 import ./means { Sum, Term }
+import ./periods { PartOfYear }
 import ./questions { Question }
 import ./regions { Region }
 import ./report { Row }
@@ -14,20 +16,23 @@ import ./tiles { Tile }
 // Says which file the archive couldn't supply, and why.
 pub data NotSupplied { file: Text, reason: Text }
 
+fn absent_month(variable: Str, month: Str) -> NotSupplied {
+  NotSupplied { file: "{variable}/index.json", reason: "the archive has no data for {month}" }
+}
+
 // A month that's absent is noticed now, before any of the limit is spent on tiles.
 fn read_catalog(edit source: Archive, variable: Str, months: [YearMonth]) -> Catalog {
   claim if succeeds {
     last catalogs.parse returned parsed and identical(result, parsed)
   }
 
-  file = "{variable}/index.json"
   catalog = catalogs.parse(source.index(variable)) catch Unavailable { reason }
       | InvalidIndex { reason } {
-    fail NotSupplied { file, reason }
+    fail NotSupplied { file: "{variable}/index.json", reason }
   }
 
   if months.first_where(month => not catalog.months.has(month)) is some(absent) {
-    fail NotSupplied { file, reason: "the archive has no data for {absent}" }
+    fail absent_month(variable, "{absent}")
   }
 
   catalog
@@ -133,16 +138,28 @@ fn series_of(months: [YearMonth], sums: [List<Sum>], at: Size) -> Series {
   series
 }
 
+fn normals_of(question: Question, series: Series) -> Map<PartOfYear, Normal> {
+  baseline = question.baseline else return Map()
+  Map.of(question.parts(), part => (part, baseline.normal(series, part)))
+}
+
 fn region_rows(question: Question, region: Str, series: Series) -> List<Row> {
   claim result.size == question.periods.size
   claim every index, period in question.periods {
-    identical(result[index], Row { region, period, average: averages.over_period(series, period) })
+    identical(result[index], Row {
+      region,
+      period,
+      average: averages.over_period(series, period),
+      normal: question.baseline?.normal(series, period.part),
+    })
   }
 
+  normals = normals_of(question, series)
   question.periods.map(period => Row {
     region,
     period,
     average: averages.over_period(series, period),
+    normal: normals.get(period.part),
   })
 }
 
@@ -184,6 +201,8 @@ pub fn answer(edit source: Archive, folder: Path, question: Question) -> List<Ro
       and sums.size == needed.size
       and every index, month in needed { was_summed(month, sums[index]) }
   }
+
+  if question.starts_too_early() { fail absent_month(question.variable, "-0001-12") }
 
   months = question.months()
   kept = Cache.open(folder, question.variable, source.name)
