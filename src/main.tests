@@ -556,6 +556,144 @@ test "a cache that can't be written is reported before a baseline is looked for"
   })
 }
 
+// ## A plain model of periods and baselines
+
+// The model counts months from January 2020, and its archive has 2020 to 2026.
+const model_months = 84
+
+fn label_of(unit: Unit, index: Int) -> Text {
+  seasons = ["DJF", "DJF", "MAM", "MAM", "MAM", "JJA", "JJA", "JJA", "SON", "SON", "SON", "DJF"]
+  match unit {
+    :month => month_name(index)
+    :season => "{2020 + (index + 1) / 12}-{seasons[index % 12]}"
+    :year => "{2020 + index / 12}"
+  }
+}
+
+fn months_of(unit: Unit, label: Str) -> List<Int> {
+  List.filled_by(model_months, index => index).filter(index => label_of(unit, index) == label)
+}
+
+// The mean and the cells of a region that has each month's first `width` cells.
+fn plain_average(months: [Int], width: Size) -> (F64?, Int) {
+  var total = 0.0, days = 0, fewest = width
+  for index in months {
+    values = Peers.grids[index][..width].filter(value => value != fill)
+    if values.is_empty() { return (none, 0) }
+    length = [
+      31,
+      if index % 48 == 1 { 29 } else { 28 },
+      31,
+      30,
+      31,
+      30,
+      31,
+      31,
+      30,
+      31,
+      30,
+      31,
+    ][index % 12]
+    total += F64(length * values.sum()) / F64(values.size)
+    days += length
+    fewest = min(fewest, values.size)
+  }
+
+  (total / F64(days), fewest)
+}
+
+// The model's cells are whole numbers, and there are two at most, so its sums are exact.
+fn figure(value: F64?) -> Text {
+  if value is some(number) { "{F32(number)}" } else { "" }
+}
+
+// `compared` has the months of the row's period in each of the baseline's years.
+fn plain_comparison(mean: F64?, compared: [List<Int>], width: Size) -> Text {
+  found = compared.filter_map(months => plain_average(months, width).0)
+  if F64(found.size) / F64(compared.size) < 0.8 { return ",,{found.size}," }
+
+  var total = 0.0
+  for value in found { total += value }
+  normal = total / F64(found.size)
+  anomaly = if figure(mean) == figure(normal) {
+    "0"
+  } else {
+    figure(mean.map(value => value - normal))
+  }
+
+  ",{figure(normal)},{found.size},{anomaly}"
+}
+
+type ModelMonth = Int where 0 <= it < model_months
+type ModelYear = Int where 2021 <= it <= 2026
+type Gap = first_cell | both_cells
+
+test "periods and baselines match a plain model, and only their months are fetched" (
+  unit: Unit,
+  ends: (ModelMonth, ModelMonth),
+  years: (ModelYear, ModelYear)?,
+  gaps: [(ModelMonth, Gap); 6],
+  seed: u8,
+) {
+  set_time_limit(120s)
+  var grids: List<Grid> =
+    List.filled_by(model_months, index => [(index * index + seed) % 41 - 20, index * seed % 7])
+  for (index, gap) in gaps {
+    grids[index][0] = fill
+    if gap is :both_cells { grids[index][1] = fill }
+  }
+
+  stock_archive(List.filled_by(model_months, index => (month_name(index), grids[index])))
+
+  (from, to) = (min(ends.0, ends.1), max(ends.0, ends.1))
+  asked = List.filled_by(to - from + 1, at => from + at)
+  size = match unit {
+    :month => 1
+    :season => 3
+    :year => 12
+  }
+
+  whole = asked
+    .chunks_by(index => label_of(unit, index))
+    .map(months => copy months)
+    .filter(months => months.size == size)
+
+  var options = "--from {month_name(from)} --to {month_name(to)} --by {unit.name}"
+  var table = "region,{unit.name},mean,cells", baseline = List<Int>()
+  if years is some((one, other)) {
+    baseline = List.filled_by((one - other).abs() + 1, at => min(one, other) + at)
+    options.add(" --baseline {min(one, other)}-{max(one, other)}")
+    table.add(",baseline,years,anomaly")
+  }
+
+  var needed = List<Int>()
+  for (region, width) in [("narrow", 1), ("wide", 2)] {
+    options.add(" --region {region}=0,0,0,{width - 1}")
+    for months in whole {
+      (label, (mean, cells)) = (label_of(unit, months[0]), plain_average(months, width))
+      compared = baseline.map(year => months_of(unit, "{year}{label[4..]}"))
+      table.add("\n{region},{label},{figure(mean)},{cells}")
+      if years is not none { table.add(plain_comparison(mean, compared, width)) }
+      needed += months + compared.flatten()
+    }
+  }
+
+  with_archive(() => {
+    run = ask(options)
+    if whole.is_empty() {
+      expect run.exit_code == 2 and run.stderr.contains("--by") and Peers.requests.is_empty()
+    } else {
+      expect run.exit_code == 0 and run.stdout == "{table}\n"
+      expect months_requested() == Set.of(needed).keys().sorted().map(month_name)
+
+      named = run.stderr.lines().filter(line => line.contains("left over")).join("")
+      for index in asked {
+        expect named.contains(month_name(index)) == not whole.flatten().has(index)
+      }
+    }
+  })
+}
+
 // ## Several archives in one cache
 
 // Each cell has its own value, and no block is the same for two values of `base`.
@@ -707,6 +845,19 @@ test "whatever fails, the next run ends with the same tiles and means, within th
     // it.
     if first.exit_code is 3 | 137 { expect run_command(north()).stdout == north_table }
     expect_north_to_finish()
+  })
+}
+
+test "whatever fails, a baseline's tiles are resumed and paced like any others" {
+  stock_archive([("2018-07", [1, 2, 3]), ("2019-07", [2, 4, 6]), ("2020-07", [5, 5, 5])])
+  Peers.limit = 3
+  with_archive(() => {
+    arguments =
+      command("--to 2020-07 --baseline 2018-2019 --region a=0,0,0,2").replace("2020-01", "2020-07")
+    table = "region,month,mean,cells,baseline,years,anomaly\na,2020-07,5,3,3,2,2\n"
+    first = simulate(() => run_command(arguments))
+    expect first.stdout == table or first.exit_code != 0 and first.stdout == ""
+    expect run_command(arguments).stdout == table
   })
 }
 
