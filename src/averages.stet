@@ -39,7 +39,11 @@ pub fn over_period(series: Series, period: Period) -> Average {
 
   months = period.months()
   var weighted = 0.0, total_days = 0.0, cells = Size.largest()
-  for month in months {
+  for at, month in months {
+    invariant at == 0 and cells == Size.largest()
+      or any done in months[..at] { cells == cells_in(series, done) }
+    invariant identical(totals_of(series, months[..at]), (weighted, total_days))
+
     sum = series.get(month) else panic("every month of the period was fetched")
     mean = sum.mean() else return Average { mean: none, cells: 0 }
 

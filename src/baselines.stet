@@ -60,7 +60,9 @@ pub fn Baseline.normal(self, series: Series, part: PartOfYear) -> Normal {
 
   compared = @periods(part)
   var total = 0.0, years = 0
-  for period in compared {
+  for at, period in compared {
+    invariant identical(total, total_of(means_of(series, compared[..at])))
+
     mean = averages.over_period(series, period).mean else continue
     total += mean
     years += 1

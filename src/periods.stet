@@ -61,16 +61,32 @@ fn Period.last(self) -> YearMonth {
   }
 }
 
-pub fn Period.months(self) -> List<YearMonth> {
-  claim every month: YearMonth {
-    result.count_of(month) == if @has(month) { 1 } else { 0 }
+// The months from one to another. Its claim says which they are, as `through` doesn't.
+fn span(from: YearMonth, to: YearMonth) -> List<YearMonth> {
+  claim every month: YearMonth { result.has(month) == (from <= month <= to) }
+  claim every at, month in result { from.months_until(month) == at }
+
+  months = from.through(to)
+  prove every month: YearMonth {
+    if from <= month <= to { months[from.months_until(month)] == month }
   }
 
-  @first().through(@last())
+  months
+}
+
+pub fn Period.months(self) -> List<YearMonth> {
+  claim every month: YearMonth { result.has(month) == @has(month) }
+  claim result.all_distinct(month => month)
+
+  span(@first(), @last())
 }
 
 // Returns the period that begins with `first`, if one does.
 fn starting(unit: Unit, first: YearMonth) -> Period? {
+  claim every period: Period {
+    (result == period) == (period.is_one(unit) and period.first() == first)
+  }
+
   match unit {
     :month => Period { year: first.year, part: :month(first.month) }
     :season => {
@@ -102,7 +118,7 @@ pub fn within(unit: Unit, from: YearMonth, to: YearMonth) -> List<Period> {
     }
   }
 
-  from.through(to).filter_map(month => starting(unit, month)).filter(period => period.last() <= to)
+  span(from, to).filter_map(month => starting(unit, month)).filter(period => period.last() <= to)
 }
 
 // Returns the months at either end that aren't in any of those periods.
