@@ -1,8 +1,9 @@
 # tilefetch
 
-Downloads climate grid tiles from a reanalysis archive, and prints each region's monthly mean. Cells
-are weighted by the cosine of their latitude, and missing ones are skipped. It stays under the
-archive's request limit, obeys its retry delays, and after an interruption fetches only what's missing.
+Downloads climate grid tiles from a reanalysis archive, and prints each region's mean for each month,
+season or year, and if you like its anomaly from a baseline. Cells are weighted by the cosine of their
+latitude, and missing ones are skipped. It stays under the archive's request limit, obeys its retry
+delays, and after an interruption fetches only what's missing.
 
 ## Running it
 
@@ -32,6 +33,42 @@ It prints its progress on standard error, and then the table as CSV:
 - The cache of tiles is ./tiles, or the folder given by `--cache`.
 - It exits with 1 if the archive couldn't supply the data, 2 for a wrong option, and 3 for trouble
   with its own files. To resume, run the same command again.
+
+## Seasons, years and anomalies
+
+With the same archive, this compares the winter of 2020 with those of 2018 to 2020:
+
+    tmp/main --archive http://127.0.0.1:8000 --limit 30 --per 1m \
+      --variable t2m --from 2019-12 --to 2020-02 --by season --baseline 2018-2020 \
+      --region europe=35,70,-10,40
+
+It prints:
+
+    region,season,mean,cells,baseline,years,anomaly
+    europe,2020-DJF,274.40204,27495,273.09595,3,1.306105
+
+**An anomaly compares regional means, which may rest on different cells.** If a cold part of a region is
+missing this year and wasn't in the baseline's, the anomaly is too warm. `cells` counts only the row's own
+months, and the same count needn't mean the same cells.
+
+`--by` is `month`, which is the default, `season` or `year`.
+- The seasons are DJF, MAM, JJA and SON. A winter belongs to the year of its January, so `2021-DJF` is
+  2020-12 to 2021-02.
+- Only periods that lie wholly within `--from` and `--to` get rows, and there has to be one. Standard error
+  names the months that are left over.
+- A period's mean is the average of its monthly means, each weighted by its days. `cells` is the fewest
+  that any of its months used. If any of them has no mean, the period has none.
+
+`--baseline FIRST-LAST` takes two four-digit years, which are both included, and adds three columns.
+- `baseline` is the plain average of the region's means for the same period in each of those years. The
+  winters of 1991-2020 begin with 1990-12.
+- `years` is how many of them had a mean, and the others are left out. If that's fewer than four fifths,
+  `baseline` is empty.
+- `anomaly` is the mean minus the baseline, before either is rounded. It's empty if either is, and 0 if
+  they print the same.
+
+Only the months that some row needs are fetched, and others needn't be in the index. If a needed one
+isn't there, the run names the earliest and exits with 1 before it requests any tile.
 
 ## The limit and retry delays
 

@@ -1,4 +1,4 @@
-"""A made-up archive of 2 m temperatures for 2020, on a quarter-degree grid.
+"""A made-up archive of 2 m temperatures on a quarter-degree grid, for 2020 and the winters from 2018.
 
     python3 test/demo_archive.py PORT    # serves it on this machine for ten minutes
 """
@@ -16,13 +16,16 @@ LATITUDES = [90 - row / 4 for row in range(721)]
 LONGITUDES = [column / 4 for column in range(1440)]
 TILE_ROWS, TILE_COLUMNS, BLOCK_SIZE = 361, 720, 65536
 FILL_VALUE = 9.96921e36
+YEAR_2020 = [f"2020-{month:02}" for month in range(1, 13)]
+MONTHS = ["2017-12", "2018-01", "2018-02", "2018-12", "2019-01", "2019-02", "2019-12"] + YEAR_2020
 
 
 @functools.cache
 def row_of(month, latitude):
     """Returns a row of the grid. There's no data south of 80 S, nor along every tenth meridian."""
-    season = -15 * math.cos((month - 1) * math.pi / 6) * latitude / 90
-    zonal = 250 + 50 * math.cos(math.radians(latitude)) + season
+    season = -15 * math.cos((int(month[5:]) - 1) * math.pi / 6) * latitude / 90
+    warming = 1.3 * (int(month[:4]) - 2020)
+    zonal = 250 + 50 * math.cos(math.radians(latitude)) + season + warming
     cells = [
         FILL_VALUE if latitude < -80 or longitude % 10 == 0 else zonal + longitude / 100
         for longitude in LONGITUDES
@@ -50,8 +53,7 @@ INDEX = {
     "block_size": BLOCK_SIZE,
     "fill_value": FILL_VALUE,
     "months": {
-        f"2020-{month:02}": [checksums_of(tile_of(month, number)) for number in range(4)]
-        for month in range(1, 13)
+        month: [checksums_of(tile_of(month, number)) for number in range(4)] for month in MONTHS
     },
 }
 
@@ -62,7 +64,7 @@ class Archive(http.server.BaseHTTPRequestHandler):
             case ["", "t2m", "index.json"]:
                 self.reply(200, {}, json.dumps(INDEX).encode())
             case ["", "t2m", month, file]:
-                tile = tile_of(int(month[5:]), int(file.removesuffix(".f32")))
+                tile = tile_of(month, int(file.removesuffix(".f32")))
                 first, last = map(int, self.headers["Range"].removeprefix("bytes=").split("-"))
                 content_range = f"bytes {first}-{last}/{len(tile)}"
                 self.reply(206, {"Content-Range": content_range}, tile[first : last + 1])

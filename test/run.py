@@ -11,7 +11,7 @@ import threading
 import time
 
 import demo_archive
-from demo_archive import BLOCK_SIZE, LATITUDES, LONGITUDES, row_of, tile_of
+from demo_archive import BLOCK_SIZE, LATITUDES, LONGITUDES, YEAR_2020, row_of, tile_of
 
 LIMIT = 20  # requests a second
 REGIONS = {
@@ -84,21 +84,21 @@ finally:
 table = subprocess.run(command, check=True, stdout=subprocess.PIPE, text=True, timeout=120).stdout
 
 # The second run asks for the rest of that tile, once more after the throttle, and then for the others.
-rest = ("/t2m/2020-01/1.f32", f"bytes={3 * BLOCK_SIZE}-{len(tile_of(1, 1)) - 1}")
+rest = ("/t2m/2020-01/1.f32", f"bytes={3 * BLOCK_SIZE}-{len(tile_of('2020-01', 1)) - 1}")
 assert ranges[4:6] == [rest, rest] and len(ranges) == 6 + 46, ranges
 assert times[5] - times[4] >= 2, "the retry delay wasn't obeyed"
 assert all(later - earlier > 1 for earlier, later in zip(times, times[LIMIT:])), "over the limit"
 
-for month in range(1, 13):
+for month in YEAR_2020:
     for number in range(4):
-        saved = (folder / f"2020-{month:02}/{number}.f32").read_bytes()
+        saved = (folder / f"{month}/{number}.f32").read_bytes()
         assert saved == tile_of(month, number), (month, number)
 
 rows = list(csv.DictReader(table.splitlines()))
-expected_rows = [(name, month) for name in REGIONS for month in demo_archive.INDEX["months"]]
+expected_rows = [(name, month) for name in REGIONS for month in YEAR_2020]
 assert [(row["region"], row["month"]) for row in rows] == expected_rows
 for row in rows:
-    mean, count = plain_mean(int(row["month"][5:]), *REGIONS[row["region"]])
+    mean, count = plain_mean(row["month"], *REGIONS[row["region"]])
     assert int(row["cells"]) == count, (row, count)
     if mean is None:
         assert row["mean"] == "", row
