@@ -36,6 +36,10 @@ test "delays that a proxy has joined are several, and the longest counts" {
   expect seconds_after(reply(each(503, 429), [joined], ""), three_seconds) == 6
 }
 
+test "a delay that's joined to something unreadable still counts, and no more" {
+  expect seconds_after(reply(each(503, 429), ["retry-after: 2, soon"], ""), three_seconds) == 2
+}
+
 test "a date is one delay in spite of its comma" {
   headers: [Str] = [
     "date: Thu, 07 Jan 2027 14:59:55 GMT",
