@@ -134,10 +134,21 @@ Proved, for any size of grid, limit or delay:
 - **Weights.** Every latitude has a weight above zero. That the weight is the cosine is only tested.
 - **Means.** A missing cell changes nothing. Any other is counted once, with the same weight in the sum
   and in the total. With no cells there's no mean, and its place in the table is empty.
-- **Cells.** The tiles have each cell of the index's grid once, in the index's order. Each row's sum has
-  exactly the cells that are in its region's box, from all of that month's tiles, each with the value that
+- **Cells.** The tiles have each cell of the index's grid once, in the index's order. A region's sum for a
+  month has exactly the cells that are in its box, from all of that month's tiles, each with the value that
   the tile holds and its own latitude's weight. Reading the options and the index's JSON, the order of
   the checksums, the files' names and writing the CSV are only tested.
+- **Seasons and years.** A period has each of its calendar months once, and a winter has the December
+  before its year. The periods that get rows are those that lie wholly within `--from` and `--to`. A row has
+  a mean if and only if each of its months has one for that region. It's their average by days, and `cells`
+  is their fewest. The periods' order and names, and naming the months left over, are only tested.
+- **Baselines.** A row's baseline is the plain average of its region's means for the same period, in just
+  those of the baseline's years that have one, and `years` counts them. There's none if and only if they're
+  fewer than four fifths. An anomaly is empty if either figure is missing, and 0 if they print the same.
+  That it's otherwise their difference is only tested.
+- **What's fetched.** A tile is fetched only if some region has a cell in it, and some row needs its month
+  for its mean or its baseline. That the earliest absent month is named before any tile is requested is
+  only tested.
 - **Coordinates.** Once it's rounded to six places, a coordinate that's accepted is moved to a thousandth
   that's within 0.00002, and otherwise isn't moved. That this undoes a 32-bit float's error is only tested,
   for every thousandth from -180 to 360.
@@ -172,5 +183,6 @@ while the limiter is full.
 Tested, against simulated archives and over a real socket: a resumed tile equals a fresh one, no
 window has too many requests, and retry delays are obeyed. The tests include short, broken and
 damaged answers, kills, power cuts, failing disks, several archives in one cache and runs at the same
-time, and compare the means with a plain calculation. They go up to 10,000 requests a day, delays of
-years, a tile of 1,100 blocks and 120 regions. It hasn't been run against a real archive.
+time, and compare the means, baselines and anomalies with a plain calculation. They go up to 10,000
+requests a day, delays of years, a tile of 1,100 blocks, 120 regions and 127 years, and run this page's
+examples. It hasn't been run against a real archive.
