@@ -16,6 +16,9 @@ None.
 8. A season or a year never gets a mean from only some of its months.
 9. A month or year with no mean is never taken for zero, in a period or in a baseline.
 10. No tile is requested that no row needs.
+11. I get the same table through a redirect as from the new address itself.
+12. No request goes to a scheme, host or port that I didn't name.
+13. A loop of redirects always ends.
 
 ## Other rules
 - NaN and the infinities are missing cells too, whatever the fill value is.
@@ -51,5 +54,10 @@ None.
 - After a 408, 425, 429 or 5xx, a minute's silence, a broken connection or a wrong checksum, it tries
   again. It gives up on a file at the eighth such failure since a block was last verified.
 - An index that comes with no length and isn't JSON is taken for a broken connection.
-- Redirects aren't followed.
+- Each redirect that's followed is another request, so it waits for the limit and for any retry delay. It
+  isn't one of the eight failures, but a redirect whose body breaks off is a broken connection.
+- A redirect may spell the host in any of the ways above, and give or leave out the default port. The request
+  goes to the host as `--archive` spells it, without any user name, password or fragment from the Location.
+- A redirect has only the query that its own Location gives, even if that gives no path.
+- A Location that's empty, or two that differ, can't be read. One that can't be read is never printed.
 - A damaged history of requests stops the run, rather than being taken for an empty one.
