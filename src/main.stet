@@ -1,5 +1,4 @@
 // tilefetch: regional means from a reanalysis archive. README.md shows how to run it.
-import addr
 import cli
 import codec
 import io
@@ -11,6 +10,7 @@ import time { YearMonth }
 import web
 import ./archive { Archive }
 import ./baselines { Baseline }
+import ./origins { canonical_host }
 import ./pace { Limit, Period, Requests }
 import ./periods { Unit }
 import ./questions { Question }
@@ -70,13 +70,6 @@ fn state_folder() -> Path {
   settings.path("XDG_STATE_HOME/tilefetch")
     else settings.path("HOME/.local/state/tilefetch")
     else fail settings.invalid("HOME", "it isn't set")
-}
-
-// Archive.example and archive.example. are one host, as are ::1 and 0:0::1, and so have one
-// history.
-fn canonical_host(host: Str) -> Text {
-  name = host.trim_suffix(".")
-  if addr.parse(name) is some(address) { "{address.unmapped()}" } else { name.lower_ascii() }
 }
 
 // Names the archive's folder in the cache. The address is hashed, since it may be long, differ from

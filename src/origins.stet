@@ -1,0 +1,25 @@
+// Tells one server from another, however their addresses are spelled.
+import addr
+import url
+
+// Archive.example and archive.example. are one host, as are ::1 and 0:0::1.
+pub fn canonical_host(host: Str) -> Text {
+  name = host.trim_suffix(".")
+  if addr.parse(name) is some(address) { "{address.unmapped()}" } else { name.lower_ascii() }
+}
+
+pub data Origin { is_https: Bool, host: Text, port: Int }
+
+// Returns none unless it's an http or https address.
+pub fn origin_of(address: url.Parts) -> Origin? {
+  scheme = try address.normalized_scheme()
+  if scheme != "http" and scheme != "https" { return none }
+
+  is_https = scheme == "https"
+  default_port: u16 = if is_https { 443 } else { 80 }
+  Origin {
+    is_https,
+    host: canonical_host((try address.raw_host).trim_prefix("[").trim_suffix("]")),
+    port: address.port else default_port,
+  }
+}
