@@ -5,7 +5,9 @@ import system
 import time { YearMonth }
 import web
 import ./blocks { ByteRange }
+import ./origins { Address }
 import ./pace { Limit }
+import ./redirects { NotFollowed, Redirects }
 import ./turns { Turns }
 
 // How long the archive may be silent. A request waits for a connection, and then for the headers.
@@ -14,8 +16,13 @@ const patience = turns.longest_request / 5
 const max_attempts = 8
 
 // No other archive has the same `name`.
-pub unique type Archive { pub readonly name: Text, api: web.Client, limit: Limit, turns: Turns }
-  claim @api.retry is none
+pub unique type Archive {
+  pub readonly name: Text,
+  address: Address,
+  max_redirects: Redirects,
+  limit: Limit,
+  turns: Turns,
+}
 
 // Something went wrong that may go right next time.
 pub data Setback { reason: Text }
@@ -23,8 +30,16 @@ pub data Setback { reason: Text }
 // Trying again wouldn't help, or hasn't.
 pub data Unavailable { reason: Text }
 
-pub fn Archive.new(name: Str, site: web.Site, limit: Limit, take turns: Turns) -> Archive {
-  Archive { name, api: web.Client { site, timeout: patience }, limit, turns }
+data Redirected { response: web.Response }
+
+pub fn Archive.new(
+  name: Str,
+  take address: Address,
+  max_redirects: Redirects,
+  limit: Limit,
+  take turns: Turns,
+) -> Archive {
+  Archive { name, address, max_redirects, limit, turns }
 }
 
 // A date in Retry-After is on the archive's clock, which may not agree with ours.
@@ -109,7 +124,10 @@ fn is_worth_retrying(failure: web.SendResult) -> Bool {
   }
 }
 
-fn Archive.request(edit self, path: Url, range: ByteRange?) -> web.Call {
+// Where a request goes: to a file below the user's address, or to where a redirect has led.
+type Target = given(Url) | moved(Url)
+
+fn Archive.request(edit self, target: Target, range: ByteRange?) -> web.Call {
   claim before web.Client.open { Turns.begin returned _ and Turns.finish never called }
   claim web.Client.open.calls.size <= 1
   claim after web.Client.open returned _ { Turns.finish called }
@@ -148,8 +166,13 @@ fn Archive.request(edit self, path: Url, range: ByteRange?) -> web.Call {
   if range_header is some(value) { headers.push(("range", value)) }
   request = web.Request { headers, max_body: system.no_limit, truncate_body: true }
 
+  (site, path) = match target {
+    :given(path) => (@address.site, path)
+    :moved(path) => (@address.root, path)
+  }
+
   @turns.begin()
-  call = @api.open(path, request) catch failure {
+  call = web.Client { site, timeout: patience }.open(path, request) catch failure {
     pause = if failure is :response(response) {
       requested_pause(response, @limit, Clock.now())
     } else if failure.status() is some(status) {
@@ -159,12 +182,40 @@ fn Archive.request(edit self, path: Url, range: ByteRange?) -> web.Call {
     }
 
     @turns.finish(pause)
+    if failure is :response(response) and redirects.is_redirect(response.status) {
+      fail Redirected { response }
+    }
+
     if is_worth_retrying(failure) { fail Setback { reason: failure.describe() } }
     fail Unavailable { reason: failure.describe() }
   }
 
   @turns.finish(requested_pause(call.response, @limit, Clock.now()))
   call
+}
+
+fn Archive.target_after(self, redirect: web.Response, followed: Size) -> Target {
+  location = redirects.follow(
+    redirect, @address.origin, followed, @max_redirects,
+  ) catch NotFollowed { reason } {
+    fail Unavailable { reason }
+  }
+
+  path = @address.root.path_to("{Str(@address.given.origin())}{location.path_and_query}")
+    else fail Unavailable { reason: "a redirect to {location.shown} can't be requested" }
+  :moved(path)
+}
+
+// Makes one attempt at a file, following its redirects. Nothing about them is kept for the next.
+fn Archive.open_file(edit self, path: Url, range: ByteRange?) -> web.Call {
+  var target = Target.given(path), followed = 0
+  loop {
+    return @request(target, range) catch Redirected { response } {
+      target = @target_after(response, followed)
+      followed += 1
+      continue
+    }
+  }
 }
 
 fn read_piece(edit call: web.Call, edit piece: List<u8>) -> Bool {
@@ -181,7 +232,7 @@ pub fn back_off(edit retries: Backoff, setback: Setback) {
 }
 
 fn Archive.read_index(edit self, variable: Str) -> List<u8> {
-  var call = @request("/{variable}/index.json", none), index = List<u8>(), piece = List<u8>()
+  var call = @open_file("/{variable}/index.json", none), index = List<u8>(), piece = List<u8>()
   while read_piece(edit call, edit piece) { index.extend(piece) }
 
   // If the archive gave no length, only the JSON can show that the connection broke.
@@ -233,7 +284,7 @@ fn body_start(response: web.Response) -> Size? {
 pub fn Archive.open_range(edit self, tile: TileName, range: ByteRange) -> Transfer {
   claim before Archive.request(_, _, asked) { asked == range }
 
-  call = @request("/{tile.variable}/{tile.month}/{tile.number}.f32", range)
+  call = @open_file("/{tile.variable}/{tile.month}/{tile.number}.f32", range)
   if body_start(call.response) is some(at) and at <= range.start { return Transfer { call, at } }
   fail Setback { reason: "the answer isn't for the range that was requested" }
 }

@@ -120,7 +120,7 @@ test "a delay that can't be read is a whole period from status 400 up, and nothi
   first = garble(reply(status, ["retry-after: {value}"], "index"))
   heard = play([first, ok()], source => {
     for _ in 0..2 {
-      _ = source.request("/", none) catch _ {}
+      _ = source.request(:given("/"), none) catch _ {}
     }
   })
 
@@ -195,15 +195,58 @@ test "wherever an index is cut, and however its end is marked, only a whole one 
   expect_whole_index([cut, unmeasured_reply(small_index)])
 }
 
-test "a refusal or a redirect isn't tried again" {
-  status = each(302, 403, 404)
-  _ = play([reply(status, ["location: /elsewhere"], "")], source => {
-    expect source.index("t2m") fails Unavailable { .. }
-  })
+test "a refusal, or a redirect that isn't followed, isn't tried again" {
+  answer = each(
+    reply(each(300, 304, 305, 306, 403, 404), ["location: /elsewhere"], ""),
+    reply(302, [each("x-none: 1", "location: ", "location: http://other/")], ""),
+    garble(reply(302, ["location: /~"], "")),
+  )
+  _ = play([answer], source => { expect source.index("t2m") fails Unavailable { .. } })
 }
 
 test "an archive that keeps failing is given up" {
   _ = play(List.filled(8, reply(500, [], "")), source => {
     expect source.index("t2m") fails Unavailable { .. }
   })
+}
+
+fn moved_to(location: Str, status: Int = 302) -> List<Step> {
+  reply(status, ["location: {location}"], "moved")
+}
+
+test "each kind of redirect is followed at once, from the address that answered" {
+  status = each(301, 302, 303, 307, 308)
+  replies = [moved_to("/a/b/c?key=1", status), moved_to("../d", status), moved_to("?key=2"), ok()]
+  heard = play(replies, source => read_indexes(edit source, 1))
+  expect heard.map(request => request.path)
+    == ["/t2m/index.json", "/a/b/c?key=1", "/a/d", "/a/d?key=2"]
+  expect heard[3].at - heard[0].at < 100ms
+}
+
+test "a redirect counts against the limit, and its retry delay is obeyed" {
+  limit = Limit { requests: 1, per: 1m }
+  heard =
+    play([moved_to("/a"), moved_to("/b"), ok()], limit, source => read_indexes(edit source, 1))
+  expect heard.map(request => (request.at - heard[0].at).seconds()) == [0, 61, 122]
+
+  slow = reply(301, ["location: /t2m/index.json", "retry-after: 300"], "")
+  expect seconds_after(slow) == 300
+}
+
+test "redirects aren't failures, and each attempt begins afresh at the given address" {
+  recovers = each(true, false)
+  var replies = List<List<Step>>()
+  for attempt in 1..=8 {
+    replies.grow_by(5, moved_to("/v2"))
+    replies.push(if attempt == 8 and recovers { ok() } else { reply(500, [], "") })
+  }
+
+  heard = play(replies, source => {
+    is_read = (source.index("t2m") == "index".bytes) catch Unavailable { .. } { false }
+    expect is_read == recovers
+  })
+
+  for at, request in heard {
+    expect request.path == if at % 6 == 0 { "/t2m/index.json" } else { "/v2" }
+  }
 }

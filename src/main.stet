@@ -10,10 +10,11 @@ import time { YearMonth }
 import web
 import ./archive { Archive }
 import ./baselines { Baseline }
-import ./origins { canonical_host }
+import ./origins { Address, canonical_host }
 import ./pace { Limit, Period, Requests }
 import ./periods { Unit }
 import ./questions { Question }
+import ./redirects { Redirects }
 import ./regions { Region }
 import ./report
 import ./survey { NotSupplied }
@@ -32,16 +33,17 @@ fn is_variable(name: Str) -> Bool {
 
 // Downloads a variable's tiles, and prints each region's means as CSV.
 data Options {
-  archive: cli.Setting,   // the archive's address
-  limit: Requests,        // the most requests that the archive allows in one period
-  per: Period,            // the length of that period, such as 90s, 1m or 24h
-  variable: Variable,     // the archive's name for the variable, such as t2m
-  from: YearMonth,        // the first month
-  to: YearMonth,          // the last month
-  unit: Unit = :month,    // the period that each row is for
-  baseline: Baseline?,    // the years to compare each period with, such as 1991-2020
-  regions: List<Region>,  // NAME=SOUTH,NORTH,WEST,EAST in degrees, once for each region
-  cache: cli.File?,       // where to keep the tiles, if not in ./tiles
+  archive: cli.Setting,      // the archive's address
+  limit: Requests,           // the most requests that the archive allows in one period
+  per: Period,               // the length of that period, such as 90s, 1m or 24h
+  variable: Variable,        // the archive's name for the variable, such as t2m
+  from: YearMonth,           // the first month
+  to: YearMonth,             // the last month
+  unit: Unit = :month,       // the period that each row is for
+  baseline: Baseline?,       // the years to compare each period with, such as 1991-2020
+  regions: List<Region>,     // NAME=SOUTH,NORTH,WEST,EAST in degrees, once for each region
+  cache: cli.File?,          // where to keep the tiles, if not in ./tiles
+  redirects: Redirects = 5,  // the most redirects to follow in a row
 }
   where from <= to, "--from is after --to",
     not periods.within(unit, from, to).is_empty(),
@@ -59,7 +61,8 @@ Options is cli.Cli {
   unit as "--by",
   baseline as "--baseline FIRST-LAST",
   regions as "--region BOX",
-  cache as "--cache FOLDER"
+  cache as "--cache FOLDER",
+  redirects as "--redirects N"
 }
 
 data BadAddress {}
@@ -82,11 +85,11 @@ fn archive_name(destination: net.Destination) -> Text {
   "{host.first_bytes(64)}_{port}_{codec.hex(sha256.sha256(address)[..8])}"
 }
 
-fn connect(url: Url?, limit: Limit) -> Archive {
-  site = web.site(url else fail BadAddress {}) catch _ { fail BadAddress {} }
-  destination = site.destination() else fail BadAddress {}
-  turns = Turns.open(state_folder(), canonical_host(destination.host), limit)
-  Archive.new(archive_name(destination), site, limit, turns)
+fn connect(url: Url?, max_redirects: Redirects, limit: Limit) -> Archive {
+  address = Address.of(url else fail BadAddress {}) else fail BadAddress {}
+  destination = address.site.destination() else fail BadAddress {}
+  turns = Turns.open(state_folder(), address.origin.host, limit)
+  Archive.new(archive_name(destination), address, max_redirects, limit, turns)
 }
 
 fn warn_of_left_over(unit: Unit, months: [YearMonth]) {
@@ -108,7 +111,7 @@ fn run(options: Options) {
   folder: Path = if options.cache is some(chosen) { chosen.path() } else { "tiles" }
   limit = Limit { requests: options.limit, per: options.per }
 
-  var source = connect(settings.parse_url(options.archive.setting()), limit)
+  var source = connect(settings.parse_url(options.archive.setting()), options.redirects, limit)
   rows = survey.answer(edit source, folder, question)
   io.with_stdout(print => print(report.to_csv(options.unit, rows)))
 }

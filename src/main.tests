@@ -54,6 +54,7 @@ fn month_name(index: Int) -> Text { "{2020 + index / 12}-{(index % 12 + 1).zero_
 // `others` serves its own.
 shared type FakeArchive {
   layout: Layout = Layout {},
+  block_size: Size = block_size,
   grids: List<Grid> = [january, january.map(value => if value == fill { 0 } else { value * 2 })],
   months: List<Text>? = none,
   others: Map<Text, List<Grid>> = Map(),
@@ -62,6 +63,10 @@ shared type FakeArchive {
   times: List<Duration> = [],
   next_delay: Duration? = none,  // if it's set, the next request is throttled for this long
   paused_until: Moment = Moment.epoch(),
+  // the status and the Location for each path that has moved
+  moves: Map<Text, (Int, Text)> = Map(),
+  queries: List<Text> = [],
+  peers_heard: Set<Text> = Set(),
 }
 
 fn FakeArchive.month_names(self, count: Size) -> List<Text> {
@@ -74,14 +79,14 @@ fn FakeArchive.index(self, grids: [Grid]) -> Text {
   for index, grid in grids {
     months[names[index]] = List.filled_by(
       @layout.number_at(grid.size - 1) + 1,
-      number => checksums_of(tile_of(grid, number, @layout), block_size),
+      number => checksums_of(tile_of(grid, number, @layout), @block_size),
     )
   }
 
   """
     \{"latitudes": {@layout.latitudes}, "longitudes": {@layout.longitudes},
     "tile_rows": {@layout.tile_rows}, "tile_columns": {@layout.tile_columns},
-    "block_size": {block_size}, "fill_value": {fill}, "months": {json.encode(months)}\}
+    "block_size": {@block_size}, "fill_value": {fill}, "months": {json.encode(months)}\}
     """
 }
 
@@ -90,6 +95,9 @@ FakeArchive is Peers {
     range = request.header("range") else ""
     @requests.push("{request.route[1..].join("/")} {range}".trim())
     @times.push(request.at - Moment.epoch())
+    query = request.query.map((name, value) => "?{name}={value}").join("")
+    @queries.push(query)
+    @peers_heard.add(request.peer)
 
     // No window ever has more requests than the limit.
     expect pace.busiest_window(@times, 1m) <= @limit
@@ -102,9 +110,13 @@ FakeArchive is Peers {
     }
 
     expect request.route[0] == "GET"
+    if @moves.get("/{request.route[1..].join("/")}") is some((status, location)) {
+      return FakeResponse { status, headers: [("location", location)] }
+    }
+
     variable_at = request.route.find("t2m") else return FakeResponse { status: 404 }
-    address = "http://{request.header("host") else ""}/{request.route[1..variable_at].join("/")}"
-      + request.query.map((name, value) => "?{name}={value}").join("")
+    address =
+      "http://{request.header("host") else ""}/{request.route[1..variable_at].join("/")}" + query
     grids = @others.get(address) else @grids
     match request.route[variable_at + 1..] {
       ["index.json"] => FakeResponse { body: @index(grids) }
@@ -138,11 +150,15 @@ fn command(rest: Str) -> Text {
   "--archive {peer_address("archive")} --limit 3 --per 1m --variable t2m --from 2020-01 {rest}"
 }
 
-// Where the fake archive's tile for January is kept, as README.md describes it.
+// Where the fake archive's tiles are kept, as README.md describes it.
+fn archive_folder(cache: Str, path: Str = "") -> Text {
+  server = peer_address("archive").trim_prefix("http://")
+  hash = codec.hex(sha256.sha256("{server}{path}"))[..16]
+  "{cache}/t2m/{server.replace(":", "_")}_{hash}"
+}
+
 fn kept_tile(cache: Str, number: Int) -> List<u8>? {
-  address = peer_address("archive").trim_prefix("http://")
-  hash = codec.hex(sha256.sha256(address))[..16]
-  read_file_bytes("{cache}/t2m/{address.replace(":", "_")}_{hash}/2020-01/{number}.f32")
+  read_file_bytes("{archive_folder(cache)}/2020-01/{number}.f32")
 }
 
 // ## Tests
@@ -370,6 +386,7 @@ test "a mistake on the command line sends nothing" {
     ("--to 2020-01", "--to 2020-01 --baseline 2020", "--baseline"),
     ("--limit 3", "--limit 0", "--limit"),
     ("--per 1m", "--per 0s", "--per"),
+    ("--per 1m", "--per 1m --redirects {each("11", "all", "-1", "1.5")}", "--redirects"),
     ("http:", "ftp:", "--archive"),
     (" --limit", "/../../era5 --limit", "--archive"),
   )
@@ -380,7 +397,12 @@ test "a mistake on the command line sends nothing" {
 }
 
 test "a cache that can't be written is reported" {
-  (file, option) = each(("tiles", ""), ("notes.txt", "--cache notes.txt"))
+  (file, option) = each(
+    ("tiles", ""),
+    ("notes.txt", "--cache notes.txt"),
+    ("notes.txt", "--redirects 0 --cache notes.txt"),
+    ("notes.txt", "--redirects 10 --cache notes.txt"),
+  )
   with_archive(() => {
     write_file(file, "not a folder\n")
     run = run_command(command("--to 2020-01 --region a=0,0,0,0 {option}"))
@@ -818,6 +840,114 @@ test "no run asks for a block that the cache was left with, whichever archives c
     for address in archives {
       if verified.has(address) { expect tile_requests(address) == [] }
     }
+  })
+}
+
+// ## Redirects
+
+const index_file: Str = "t2m/index.json"
+const tile_file: Str = "t2m/2020-01/0.f32"
+const two_cells_table: Str = "region,month,mean,cells\na,2020-01,2,2\n"
+
+fn stock_two_cells() {
+  stock_archive([("2020-01", [1, 3])])
+  Peers.block_size = 4
+}
+
+fn move_latest_to_v2(query: Str = "") {
+  for file in [index_file, tile_file] { Peers.moves["/latest/{file}"] = (302, "/v2/{file}{query}") }
+}
+
+fn ask_latest(options: Str = "", query: Str = "") -> CommandResult {
+  address = "{peer_address("archive")}/latest{query}"
+  question = "--variable t2m --from 2020-01 --to 2020-01 --region a=0,0,0,1"
+  run_command("--archive {address} --limit 1000 --per 1s {question} {options}")
+}
+
+fn expect_failure(run: CommandResult, names: [Str]) {
+  expect run.exit_code == 1 and run.stdout == ""
+  for name in names { expect run.stderr.contains(name) }
+}
+
+test "the index and a tile are followed, and the tile is resumed in the given address's folder" {
+  stock_two_cells()
+  move_latest_to_v2()
+  with_archive(() => {
+    expect ask_latest().stdout == two_cells_table
+    expect Peers.requests == [
+      "latest/t2m/index.json",
+      "v2/t2m/index.json",
+      "latest/t2m/2020-01/0.f32 bytes=0-7",
+      "v2/t2m/2020-01/0.f32 bytes=0-7",
+    ]
+
+    folder = archive_folder("tiles", "/latest")
+    expect main_host().run_function(() => io.list_names("tiles/t2m")).size == 1
+    tile = read_file_bytes("{folder}/2020-01/0.f32") else panic("the tile is kept")
+    write_file("{folder}/2020-01/0.f32", tile[..4])
+    expect ask_latest().stdout == two_cells_table
+    expect Peers.requests[4..] == [
+      "latest/t2m/index.json",
+      "v2/t2m/index.json",
+      "latest/t2m/2020-01/0.f32 bytes=4-7",
+      "v2/t2m/2020-01/0.f32 bytes=4-7",
+    ]
+
+    expect_failure(ask_latest("--redirects 0"), [index_file, "--redirects"])
+    expect Peers.requests.size == 9
+  })
+}
+
+test "a relative redirect and an absolute one are two in a row" {
+  stock_two_cells()
+  Peers.moves["/latest/{index_file}"] = (301, "../../old/{index_file}")
+  Peers.moves["/old/{index_file}"] = (308, "{peer_address("archive")}/v2/{index_file}")
+  with_archive(() => {
+    expect_failure(ask_latest("--redirects 1"), [index_file, "--redirects"])
+    expect Peers.requests == ["latest/t2m/index.json", "old/t2m/index.json"]
+
+    expect ask_latest("--redirects 2").stdout == two_cells_table
+    expect Peers.requests[4..] == ["v2/t2m/index.json", "latest/t2m/2020-01/0.f32 bytes=0-7"]
+  })
+}
+
+test "a loop of redirects ends" {
+  (option, requests) = each(("", 6), ("--redirects 10", 11))
+  file = each(index_file, tile_file)
+  stock_two_cells()
+  Peers.moves["/latest/{file}"] = (307, "{peer_address("archive")}/latest/{file}")
+  with_archive(() => {
+    expect_failure(ask_latest(option), [file, "--redirects"])
+    expect Peers.requests.count(request => request.contains(file)) == requests
+  })
+}
+
+test "a redirect to another server is named without its query, and that server hears nothing" {
+  file = each(index_file, tile_file)
+  elsewhere = "{peer_address("other")}/v2/{file}"
+  stock_two_cells()
+  Peers.moves["/latest/{file}"] = (302, "{elsewhere}?key=hush")
+  with_archive(() => {
+    run = ask_latest()
+    expect_failure(run, [elsewhere])
+    expect not run.stderr.contains("hush") and Peers.peers_heard.keys() == ["archive"]
+  })
+}
+
+test "a redirect that can't be read names the file" {
+  file = each(index_file, tile_file)
+  stock_two_cells()
+  Peers.moves["/latest/{file}"] = (302, "http://[")
+  with_archive(() => expect_failure(ask_latest(), ["{file}: a redirect has no Location"]))
+}
+
+test "the query of --archive isn't sent to where a redirect points" {
+  query = each("", "?key=theirs", "?key=mine", "?sign=1")
+  stock_two_cells()
+  move_latest_to_v2(query)
+  with_archive(() => {
+    expect ask_latest(query: "?key=mine").stdout == two_cells_table
+    expect Peers.queries == ["?key=mine", query, "?key=mine", query]
   })
 }
 

@@ -1,6 +1,7 @@
 // Tells one server from another, however their addresses are spelled.
 import addr
 import url
+import web
 
 // Archive.example and archive.example. are one host, as are ::1 and 0:0::1.
 pub fn canonical_host(host: Str) -> Text {
@@ -22,4 +23,25 @@ pub fn origin_of(address: url.Parts) -> Origin? {
     host: canonical_host((try address.raw_host).trim_prefix("[").trim_suffix("]")),
     port: address.port else default_port,
   }
+}
+
+// The address that the user gave. A path at `site` is below that address and gets its query, while
+// one at `root` may be anywhere on the same server.
+pub type Address {
+  pub readonly given: Url,
+  pub readonly origin: Origin,
+  pub readonly site: web.Site,
+  pub readonly root: web.Site,
+}
+
+pub fn Address.of(given: Url) -> Address? {
+  (site, root) = (web.site(given), web.origin_site(given)) catch _ { return none }
+  server = try site.destination()
+  origin = Origin {
+    is_https: server.tls,
+    host: canonical_host(server.host),
+    port: Int(server.port),
+  }
+
+  Address { given, origin, site, root }
 }

@@ -1,7 +1,7 @@
 // An archive whose every byte is scripted, on a simulated network.
 import test_peers { Step, with_peers }
-import web
 import ./archive { Archive }
+import ./origins { Address }
 import ./pace { Limit }
 import ./turns { Turns }
 
@@ -58,7 +58,8 @@ pub fn play(
     () => {
       var opened = Archive.new(
         "archive",
-        web.site("http://archive:80"),
+        Address.of("http://archive:80") else panic("that's an address"),
+        5,
         limit,
         Turns.open("state", "archive", limit),
       )
