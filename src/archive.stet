@@ -116,6 +116,8 @@ fn requested_pause(response: web.Response, limit: Limit, now: Moment) -> Duratio
 }
 
 fn is_worth_retrying(failure: web.SendResult) -> Bool {
+  // The client keeps no headers from a redirect whose body breaks off.
+  if failure is :truncated(status, _) and redirects.is_redirect(status) { return true }
   if failure.status() is some(status) { return status is 200..=299 | 408 | 425 | 429 | 500..=599 }
   match failure {
     :not_sent(cause) => not cause.is_lasting()

@@ -250,3 +250,11 @@ test "redirects aren't failures, and each attempt begins afresh at the given add
     expect request.path == if at % 6 == 0 { "/t2m/index.json" } else { "/v2" }
   }
 }
+
+test "a redirect whose body breaks off is a broken connection" {
+  cut = cut_reply(302, ["location: /v2"], "moved", 2)
+  heard = play([cut, moved_to("/v2"), ok()], source => read_indexes(edit source, 1))
+  expect heard.map(request => request.path) == ["/t2m/index.json", "/t2m/index.json", "/v2"]
+
+  _ = play(List.filled(8, cut), source => { expect source.index("t2m") fails Unavailable { .. } })
+}

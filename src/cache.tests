@@ -159,3 +159,19 @@ test "a block that never matches is never written, and the next run keeps those 
   expect io.read_text(own_path()) == "abcd"
   expect ranges_asked([part(4, tile[4..])]) == "4-17"
 }
+
+test "each attempt at a tile begins at the given address, and asks there for the same bytes" {
+  put_on_disk("abcd")
+  moved = reply(307, ["location: /v2"], "")
+  heard = play(
+    [moved, part(4, tile[4..], sent: 5), moved, part(9, tile[9..])],
+    source => fetch_tile(edit source),
+  )
+  expect heard.map(request => "{request.path} {request.range else ""}") == [
+    "/t2m/2020-01/3.f32 bytes=4-17",
+    "/v2 bytes=4-17",
+    "/t2m/2020-01/3.f32 bytes=9-17",
+    "/v2 bytes=9-17",
+  ]
+  expect io.read_text(own_path()) == tile
+}
