@@ -5,9 +5,9 @@ import system
 import time { YearMonth }
 import web
 import ./blocks { ByteRange }
-import ./origins { Address }
+import ./origins { Address, Target }
 import ./pace { Limit }
-import ./redirects { NotFollowed, Redirects }
+import ./redirects { Redirects }
 import ./turns { Turns }
 
 // How long the archive may be silent. A request waits for a connection, and then for the headers.
@@ -126,28 +126,25 @@ fn is_worth_retrying(failure: web.SendResult) -> Bool {
   }
 }
 
-// Where a request goes: to a file below the user's address, or to where a redirect has led.
-type Target = given(Url) | moved(Url)
-
 fn Archive.request(edit self, target: Target, range: ByteRange?) -> web.Call {
-  claim before web.Client.open { Turns.begin returned _ and Turns.finish never called }
-  claim web.Client.open.calls.size <= 1
-  claim after web.Client.open returned _ { Turns.finish called }
-  claim after web.Client.open failed _ { Turns.finish called }
+  claim before Address.open { Turns.begin returned _ and Turns.finish never called }
+  claim Address.open.calls.size <= 1
+  claim after Address.open returned _ { Turns.finish called }
+  claim after Address.open failed _ { Turns.finish called }
 
   // One turn is one request. The client's own retries and redirects wouldn't be counted, and nor
   // would its resending a lost request on a connection that it had kept open.
-  claim never uses web.Http.send except [web.Client.open]
-  claim before web.Client.open(api, _, sent, _) {
-    api.retry is none and sent.max_redirects == 0 and sent.headers.has(("connection", "close"))
+  claim never uses web.Http.send except [Address.open]
+  claim before Address.open(_, _, sent) {
+    sent.max_redirects == 0 and sent.headers.has(("connection", "close"))
   }
 
   // Whatever delay a response asks for is passed on, whether or not it's a success.
-  claim after web.Client.open returned opened {
+  claim after Address.open returned opened {
     any requested_pause(read, _, _) returned _ { identical(read, opened.response) }
   }
 
-  claim after web.Client.open failed :response(refusal) {
+  claim after Address.open failed :response(refusal) {
     any requested_pause(read, _, _) returned _ { identical(read, refusal) }
   }
 
@@ -158,7 +155,7 @@ fn Archive.request(edit self, target: Target, range: ByteRange?) -> web.Call {
 
   // A throttle is never passed over, however little of it could be read.
   claim before Turns.finish(_, pause) {
-    every web.Client.open failed failure {
+    every Address.open failed failure {
       if failure.status() == 429 { pause is not none }
     }
   }
@@ -166,15 +163,15 @@ fn Archive.request(edit self, target: Target, range: ByteRange?) -> web.Call {
   var headers: List<(Str, Str)> = [("connection", "close")]
   range_header = range.map(wanted => "bytes={wanted.start}-{wanted.end - 1}")
   if range_header is some(value) { headers.push(("range", value)) }
-  request = web.Request { headers, max_body: system.no_limit, truncate_body: true }
-
-  (site, path) = match target {
-    :given(path) => (@address.site, path)
-    :moved(path) => (@address.root, path)
+  request = web.Request {
+    headers,
+    timeout: patience,
+    max_body: system.no_limit,
+    truncate_body: true,
   }
 
   @turns.begin()
-  call = web.Client { site, timeout: patience }.open(path, request) catch failure {
+  call = @address.open(target, request) catch failure {
     pause = if failure is :response(response) {
       requested_pause(response, @limit, Clock.now())
     } else if failure.status() is some(status) {
@@ -197,15 +194,11 @@ fn Archive.request(edit self, target: Target, range: ByteRange?) -> web.Call {
 }
 
 fn Archive.target_after(self, redirect: web.Response, followed: Size) -> Target {
-  location = redirects.follow(
-    redirect, @address.origin, followed, @max_redirects,
-  ) catch NotFollowed { reason } {
-    fail Unavailable { reason }
+  next = redirects.follow(redirect, @address.origin, followed, @max_redirects) catch e {
+    fail Unavailable { reason: e.reason }
   }
 
-  path = @address.root.path_to("{Str(@address.given.origin())}{location.path_and_query}")
-    else fail Unavailable { reason: "a redirect to {location.shown} can't be requested" }
-  :moved(path)
+  :moved(next.path_and_query)
 }
 
 // Makes one attempt at a file, following its redirects. Nothing about them is kept for the next.

@@ -258,3 +258,29 @@ test "a redirect whose body breaks off is a broken connection" {
 
   _ = play(List.filled(8, cut), source => { expect source.index("t2m") fails Unavailable { .. } })
 }
+
+test "a redirect may lead to any path" {
+  path = each("/", "/?a=1", "//v2", "///v2//x/?a=//b", "/a%2Fb;c=[d]", "/v2?", "/v2?a&&a=%")
+  replies = [moved_to("http://archive{path}"), moved_to("?again"), ok()]
+  heard = play(replies, source => read_indexes(edit source, 1))
+  expect heard[1].path == path and heard[2].path == "{path.cut('?').0}?again"
+}
+
+test "a request to a path with two slashes is paced, given up and tried again like any other" {
+  moved = moved_to("http://archive//v2")
+  (setback, seconds) = each((reply(429, ["retry-after: 300"], ""), 300), (List<Step>(), 121))
+  limit = Limit { requests: 1, per: 1m }
+  heard = play([moved, setback, moved, ok()], limit, source => read_indexes(edit source, 1))
+  expect (heard[2].at - heard[1].at).seconds() == seconds
+}
+
+test "a path that hides a .. isn't requested" {
+  _ = play([moved_to(each("/a/..;/b?hush", "/a%2F..%2Fb?hush"))], source => {
+    _ = source.index("t2m") catch Unavailable { reason } {
+      expect reason.contains("..") and not reason.contains("hush")
+      return
+    }
+
+    expect false
+  })
+}

@@ -941,6 +941,18 @@ test "a redirect that can't be read names the file" {
   with_archive(() => expect_failure(ask_latest(), ["{file}: a redirect has no Location"]))
 }
 
+test "a redirect is followed however it and --archive spell the host" {
+  spellings: [Str] = ["localhost", "LocalHost."]
+  (given, pointed) = (each(spellings), each(spellings))
+  stock_two_cells()
+  moved = "{peer_address("archive")}/v2/{index_file}".replace("127.0.0.1", "ann:pw@{pointed}")
+  Peers.moves["/{index_file}"] = (301, moved)
+  with_archive(() => {
+    arguments = command("--to 2020-01 --region a=0,0,0,1").replace("127.0.0.1", given)
+    expect run_command(arguments).stdout == two_cells_table
+  })
+}
+
 test "the query of --archive isn't sent to where a redirect points" {
   query = each("", "?key=theirs", "?key=mine", "?sign=1")
   stock_two_cells()

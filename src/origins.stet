@@ -1,4 +1,4 @@
-// Tells one server from another, however their addresses are spelled.
+// Tells one server from another, however they're spelled, and sends requests only to the user's.
 import addr
 import url
 import web
@@ -31,7 +31,7 @@ pub type Address {
   pub readonly given: Url,
   pub readonly origin: Origin,
   pub readonly site: web.Site,
-  pub readonly root: web.Site,
+  root: web.Site,
 }
 
 pub fn Address.of(given: Url) -> Address? {
@@ -44,4 +44,30 @@ pub fn Address.of(given: Url) -> Address? {
   }
 
   Address { given, origin, site, root }
+}
+
+// Where a request goes: to a file below the user's address, or to the path and query that a
+// redirect gave.
+pub type Target = given(Url) | moved(Text)
+
+// Sends one request, and returns once the headers of a success have arrived.
+pub fn Address.open(self, target: Target, request: web.Request) -> web.Call {
+  claim before web.Client.open(api, _, sent, _) { api.retry is none and sent == request }
+
+  match target {
+    :given(path) => web.Client { site: @site }.open(path, request)
+    :moved(path_and_query) => {
+      server = @given.origin()
+      address: Text = "{Str(server)}{path_and_query}"
+      if @root.path_to(address) is some(path) {
+        return web.Client { site: @root }.open(path, request)
+      }
+
+      // A site has no path that begins with two slashes. This way can't serve for the others too,
+      // since it refuses a host that ends with a dot.
+      web.open(request, forever, sent => {
+        web.send_listed([server], web.full_url(address), sent) catch e { :invalid("{e}") }
+      })
+    }
+  }
 }
