@@ -963,6 +963,118 @@ test "the query of --archive isn't sent to where a redirect points" {
   })
 }
 
+table Redirect       | status: Int {
+  moved_permanently  | 301
+  found              | 302
+  see_other          | 303
+  temporary_redirect | 307
+  permanent_redirect | 308
+}
+
+type Form = absolute | without_scheme | from_root | relative
+type Ending = served | looping | other_port | other_host | other_scheme | unreadable
+data Chain { hops: [(Redirect, Form)?; 11], ending: Ending }
+
+// Sends `file` from /0 to /1 and so on, and returns how many redirects come before the ending.
+fn lay_chain(file: Str, chain: Chain) -> Int {
+  (server, hops) = (peer_address("archive"), chain.hops.filter_map(hop => hop))
+  for at, (redirect, form) in hops {
+    start = match form {
+      :absolute => "{server}/"
+      :without_scheme => "{server.trim_prefix("http:")}/"
+      :from_root => "/"
+      :relative => "../".repeat(file.count("/") + 1)
+    }
+
+    Peers.moves["/{at}/{file}"] = (redirect.status, "{start}{at + 1}/{file}?key=hush")
+  }
+
+  last: Text = match chain.ending {
+    :served => return hops.size
+    :looping => server
+    :other_port => peer_address("other")
+    :other_host => server.replace("127.0.0.1", "localhost")
+    :other_scheme => server.replace("http:", "https:")
+    :unreadable => "http://["
+  }
+
+  Peers.moves["/{hops.size}/{file}"] = (302, "{last}/{hops.size}/{file}?key=hush")
+  hops.size
+}
+
+test "any chain of redirects gives the new address's own table, or ends with none" (
+  chain: Chain,
+  is_for_tile: Bool,
+  most: Redirects,
+  cells: [Value?; 2],
+) {
+  stock_archive([("2020-01", cells.map(cell => Int(cell else fill)))])
+  file = if is_for_tile { tile_file } else { index_file }
+  hops = lay_chain(file, chain)
+  with_archive(() => {
+    question = "--limit 1000 --per 1s --variable t2m --from 2020-01 --to 2020-01 --region a=0,0,0,1"
+    run = run_command("--archive {peer_address("archive")}/0 {question} --redirects {most}")
+
+    requests = 1 + if chain.ending is :looping { most } else { min(hops, most) }
+    range = if is_for_tile { " bytes=0-7" } else { "" }
+    expect Peers.requests.filter(request => request.contains(file))
+      == List.filled_by(requests, at => "{min(at, hops)}/{file}{range}")
+    expect Peers.peers_heard.keys() == ["archive"] and not run.stderr.contains("hush")
+
+    if chain.ending is :served and hops <= most {
+      direct = run_command("--archive {peer_address("archive")}/{hops} {question} --cache direct")
+      expect direct.exit_code == 0 and run.stdout == direct.stdout
+    } else {
+      expect_failure(run, [file])
+      is_too_many = chain.ending is :looping or hops >= most
+      expect run.stderr.contains("--redirects") == is_too_many
+    }
+  })
+}
+
+test "when /latest moves on to another release, the table is the new release's" {
+  stock_two_cells()
+  move_latest_to_v2()
+  Peers.others["{peer_address("archive")}/v3"] = [[1, 7]]
+  with_archive(() => {
+    expect ask_latest().stdout == two_cells_table
+
+    // While only the index has moved, the old release's cells aren't used with it.
+    Peers.moves["/latest/{index_file}"] = (302, "/v3/{index_file}")
+    expect_failure(ask_latest(), [tile_file, "checksum"])
+
+    Peers.moves["/latest/{tile_file}"] = (302, "/v3/{tile_file}")
+    expect ask_latest().stdout == "region,month,mean,cells\na,2020-01,4,2\n"
+    expect Peers.requests.last() == "v3/t2m/2020-01/0.f32 bytes=4-7"
+  })
+}
+
+// Returns a command that's redirected for each file, and so needs more than a minute's requests.
+fn stock_moved_archive() -> Text {
+  stock_two_cells()
+  Peers.limit = 3
+  for file in [index_file, tile_file] { Peers.moves["/{file}"] = (302, "/v2/{file}?key=hush") }
+  command("--to 2020-01 --region a=0,0,0,1")
+}
+
+test "whatever fails, redirects are paced like any other request, and their queries aren't shown" {
+  arguments = stock_moved_archive()
+  with_archive(() => {
+    first = simulate(() => run_command(arguments))
+    expect first.stdout == two_cells_table or first.exit_code != 0 and first.stdout == ""
+    expect not first.stderr.contains("hush")
+    expect run_command(arguments).stdout == two_cells_table
+  })
+}
+
+test "runs at the same time share the limit through their redirects" {
+  arguments = stock_moved_archive()
+  with_archive(() => {
+    runs = tasks.map_index(3, _ => run_command(arguments))
+    expect runs.all(run => run.stdout == two_cells_table) and Peers.requests.size == 8
+  })
+}
+
 // ## Interruptions
 
 // This needs two tiles, and so the whole of a minute's requests.
