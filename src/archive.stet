@@ -203,8 +203,14 @@ fn Archive.target_after(self, redirect: web.Response, followed: Size) -> Target 
 
 // Makes one attempt at a file, following its redirects. Nothing about them is kept for the next.
 fn Archive.open_file(edit self, path: Url, range: ByteRange?) -> web.Call {
+  // A loop of redirects ends, and isn't a setback to be tried again.
+  claim Address.open.calls.size <= old @max_redirects + 1
+  claim every redirects.follow failed _ { fails Unavailable }
+
   var target = Target.given(path), followed = 0
   loop {
+    invariant Address.open.calls.size <= followed <= @max_redirects
+
     return @request(target, range) catch Redirected { response } {
       target = @target_after(response, followed)
       followed += 1

@@ -23,6 +23,11 @@ import ./turns { DamagedHistory, Interrupted, Turns }
 // Every request goes through the one function that waits for a turn.
 claim never uses web.Http.send except [archive.Archive.request]
 
+// No request is sent for any address but the one that the user gave.
+claim before Address.open(address, _, _) {
+  any settings.parse_url returned some(given) { address.given == given }
+}
+
 // A variable's name is part of a URL and of a folder's name.
 type Variable = Text where is_variable(it), "must be letters, digits, _ and -"
 

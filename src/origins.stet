@@ -33,8 +33,11 @@ pub type Address {
   pub readonly site: web.Site,
   root: web.Site,
 }
+  claim @site.is_at(@given) and @root.is_at(@given)
 
 pub fn Address.of(given: Url) -> Address? {
+  claim if result is some(address) { address.given == given }
+
   (site, root) = (web.site(given), web.origin_site(given)) catch _ { return none }
   server = try site.destination()
   origin = Origin {
@@ -52,7 +55,30 @@ pub type Target = given(Url) | moved(Text)
 
 // Sends one request, and returns once the headers of a success have arrived.
 pub fn Address.open(self, target: Target, request: web.Request) -> web.Call {
+  claim never uses web.Http.send except [web.Client.open, web.send_listed]
+  claim web.Client.open.calls.size + web.send_listed.calls.size <= 1
+
+  // Whatever the target, only the user's scheme, host and port are called.
+  claim before web.Client.open(api, _, _, _) { api.site.is_at(@given) }
+  claim before web.send_listed(allowed, _, _, _, _) { allowed == [@given.origin()] }
+
   claim before web.Client.open(api, _, sent, _) { api.retry is none and sent == request }
+  claim before web.send_listed(_, _, sent, _, _) {
+    sent.max_redirects == request.max_redirects and sent.headers == request.headers
+  }
+
+  // The answer is passed on as it came, so no delay in it is lost.
+  claim every web.Client.open returned call {
+    succeeds and identical(result.response, call.response)
+  }
+
+  claim every web.open returned call { succeeds and identical(result.response, call.response) }
+  claim every web.Client.open failed failure { fails web.SendResult(e) and identical(e, failure) }
+  claim every web.send_listed returned answer {
+    if answer.status() is some(status) and status >= 300 {
+      fails web.SendResult(e) and identical(e, answer)
+    }
+  }
 
   match target {
     :given(path) => web.Client { site: @site }.open(path, request)

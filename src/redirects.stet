@@ -36,6 +36,9 @@ fn read_location(response: web.Response) -> Location? {
 
 // Returns where to ask next. `followed` is how many redirects in a row came before this one.
 pub fn follow(response: web.Response, origin: Origin, followed: Size, most: Redirects) -> Location {
+  claim succeeds == (followed < most and read_location(response)?.origin == origin)
+  claim if succeeds { result == read_location(response) }
+
   location = read_location(response)
   if followed >= most {
     to = location.map(known => " to {known.shown}") else ""
