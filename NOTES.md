@@ -59,5 +59,7 @@ None.
 - A redirect may spell the host in any of the ways above, and give or leave out the default port. The request
   goes to the host as `--archive` spells it, without any user name, password or fragment from the Location.
 - A redirect has only the query that its own Location gives, even if that gives no path.
+- A redirect to a path that hides a `.` or `..` part, such as `/a/..;/b` or `/a%2F..%2Fb`, exits with 1 and
+  names the file, since the HTTP library won't send it.
 - A Location that's empty, or two that differ, can't be read. One that can't be read is never printed.
 - A damaged history of requests stops the run, rather than being taken for an empty one.

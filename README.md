@@ -70,6 +70,21 @@ months, and the same count needn't mean the same cells.
 Only the months that some row needs are fetched, and others needn't be in the index. If a needed one
 isn't there, the run names the earliest and exits with 1 before it requests any tile.
 
+## Redirects
+
+A 301, 302, 303, 307 or 308 for the index or a tile is followed to its Location, which may be absolute or
+relative, and the same bytes are asked for there. The query is the Location's, with nothing from `--archive`.
+- `--redirects N` is the most that are followed in a row, from 0 to 10, and 5 by default. One more exits with 1.
+- Only redirects to the scheme, host and port of `--archive` are followed, to any path. Any other, even from
+  http to https, exits with 1 and names the address, so that you can decide whether to use it. Messages leave
+  out an address's query, user name and password.
+- A redirect whose Location is absent or can't be read exits with 1 and names the file.
+- Nothing about a redirect is remembered. Each file, and each new attempt at one, begins at `--archive`, and
+  the tiles stay in that address's folder of the cache.
+
+Each redirect that's followed costs one more request of the limit, so it's quicker to give the new address.
+Tiles that are in the cache already aren't downloaded again if you do.
+
 ## The limit and retry delays
 
 So that the limit holds across runs, recent requests are remembered in HOST.json in the state folder,
@@ -168,6 +183,11 @@ Proved, for any size of grid, limit or delay:
   is. If none can be read, a reply that's known to be a 429 gets a whole period, and so does one of 400 or
   above that has a Retry-After. Reading a number or a date, finding a date that's joined to another
   delay, and waiting out a delay that couldn't be saved, are only tested.
+- **Redirects.** Whatever a Location says, the HTTP library is only ever told to call the scheme, host and
+  port of `--archive`. One attempt at a file makes at most one request more than the redirects allowed, so a
+  loop ends. What's proved of the limit and retry delays holds for each of those requests. Reading a
+  Location, telling whether it's the archive's, what messages leave out, that `--redirects` sets the number,
+  and that the table is the same as from the new address itself, are only tested.
 
 The proofs about the limit and delays are each about one run, and take for granted that its monotonic
 clock never goes back. That the next run finds the same history and reads it back, that runs take turns,
@@ -182,7 +202,7 @@ while the limiter is full.
 
 Tested, against simulated archives and over a real socket: a resumed tile equals a fresh one, no
 window has too many requests, and retry delays are obeyed. The tests include short, broken and
-damaged answers, kills, power cuts, failing disks, several archives in one cache and runs at the same
-time, and compare the means, baselines and anomalies with a plain calculation. They go up to 10,000
-requests a day, delays of years, a tile of 1,100 blocks, 120 regions and 127 years, and run this page's
-examples. It hasn't been run against a real archive.
+damaged answers, chains of redirects, kills, power cuts, failing disks, several archives in one cache and
+runs at the same time, and compare the means, baselines and anomalies with a plain calculation. They go up
+to 10,000 requests a day, delays of years, a tile of 1,100 blocks, 120 regions and 127 years, and run this
+page's examples. It hasn't been run against a real archive.
