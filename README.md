@@ -151,8 +151,7 @@ Proved, for any size of grid, limit or delay:
   and in the total. With no cells there's no mean, and its place in the table is empty.
 - **Cells.** The tiles have each cell of the index's grid once, in the index's order. A region's sum for a
   month has exactly the cells that are in its box, from all of that month's tiles, each with the value that
-  the tile holds and its own latitude's weight. Reading the options and the index's JSON, the order of
-  the checksums, the files' names and writing the CSV are only tested.
+  the tile holds and its own latitude's weight.
 - **Seasons and years.** A period has each of its calendar months once, and a winter has the December
   before its year. The periods that get rows are those that lie wholly within `--from` and `--to`. A row has
   a mean if and only if each of its months has one for that region. It's their average by days, and `cells`
@@ -161,33 +160,36 @@ Proved, for any size of grid, limit or delay:
   those of the baseline's years that have one, and `years` counts them. There's none if and only if they're
   fewer than four fifths. An anomaly is empty if either figure is missing, and 0 if they print the same.
   That it's otherwise their difference is only tested.
-- **What's fetched.** A tile is fetched only if some region has a cell in it, and some row needs its month
-  for its mean or its baseline. That the earliest absent month is named before any tile is requested is
-  only tested.
+- **What's fetched.** A tile is fetched only if some row needs its month, for its mean or its baseline. It's
+  only tested that a tile is skipped if no region has a cell in it, and that the earliest absent month is
+  named before any tile is requested.
 - **Coordinates.** Once it's rounded to six places, a coordinate that's accepted is moved to a thousandth
   that's within 0.00002, and otherwise isn't moved. That this undoes a 32-bit float's error is only tested,
   for every thousandth from -180 to 360.
-- **What's on disk.** A block that's found there is trusted if and only if it has this archive's SHA-256,
-  and the same goes for copying a missing one from another archive's tile. The only tile that a fetch
-  opens to write, or removes, is the one in its own folder. That each archive gets its own folder, and
-  that all the others are looked in, are only tested.
+- **What's on disk.** A cached block is used, or copied from another archive's tile, if and only if it has
+  this archive's SHA-256. Fetching a tile changes only the copy in its own archive's folder. That each
+  archive gets its own folder, and that all the others are looked in, are only tested.
 - **Downloads.** A requested range lies within its tile and overlaps no verified block. Only blocks with
   the right SHA-256 are written, each in its own place. A tile is only used once every block was found
   on disk or written. Writing the Range header, and that a download gets to its end, are only tested.
-- **The limit.** A request is sent only when fewer than the limit's number were counted in the period
-  before, and every request is counted, with the HTTP library told not to retry or redirect it. It's saved
-  before it's sent, along with each earlier one that's still within this run's period or the longest in
-  the history, and a run counts all those that it reads from there.
-- **Retry delays.** Each delay that's read from a reply's Retry-After headers is kept whole, and is saved
-  unless the disk fails. No request is sent until it's over, or until one that was read from the history
-  is. If none can be read, a reply that's known to be a 429 gets a whole period, and so does one of 400 or
-  above that has a Retry-After. Reading a number or a date, finding a date that's joined to another
-  delay, and waiting out a delay that couldn't be saved, are only tested.
+- **The limit.** A request is sent only when there's room for it in the period before. Every request is
+  counted, including each one that a redirect leads to, and the HTTP library is told not to retry or
+  redirect by itself. A request is saved in the history before it's sent, and stays there for the longest
+  period that any run has given. A run counts all those that it reads from there.
+- **Retry delays.** Once a delay has been read, from a reply or from the history, no request is sent until
+  it's over. A reply's delay is saved unless the disk fails. If no delay can be read, a whole period is given
+  to a reply that's known to be a 429, or that has a Retry-After and a status of 400 or above. Reading a
+  number or a date, finding a date that's joined to another delay, and waiting out a delay that couldn't be
+  saved, are only tested. Nothing is proved of a delay in headers that the HTTP library drops, as it does for
+  a redirect whose body seems to break off, and such a delay isn't obeyed.
 - **Redirects.** Whatever a Location says, the HTTP library is only ever told to call the scheme, host and
-  port of `--archive`. One attempt at a file makes at most one request more than the redirects allowed, so a
-  loop ends. What's proved of the limit and retry delays holds for each of those requests. Reading a
-  Location, telling whether it's the archive's, what messages leave out, that `--redirects` sets the number,
-  and that the table is the same as from the new address itself, are only tested.
+  port of `--archive`. One attempt at a file follows no more redirects than are allowed. That a loop of them
+  then ends the run, rather than being tried again forever, is only tested. So are reading a Location, telling
+  whether it's the archive's, what messages leave out, that `--redirects` sets the number, and that the table
+  is the same as from the new address.
+
+For all of these, reading the options and the index's JSON, the order of the checksums, the files' names and
+writing the CSV are only tested.
 
 The proofs about the limit and delays are each about one run, and take for granted that its monotonic
 clock never goes back. That the next run finds the same history and reads it back, that runs take turns,
