@@ -56,3 +56,59 @@ README.md or NOTES.md names each of the first four, and each could hurt a user.
    `--per 1s`, but 202 s and 32 GB with `--per 24h`. A real network would hide most of the extra time.
 6. **A password with an unescaped slash can be printed.** `Location: http://ann:12/hush@other/v` is named in
    full. Strictly, that's a host, a port and a path, so I don't count it as a bug.
+
+## 2027-01-07, a second review, at 0eb9448
+
+I ran the built program against made-up archives over real sockets, and looked where the first review didn't:
+- About 100 odd options, addresses and region names, and 24 odd indexes and sets of cell values.
+- Chunked, compressed, interim, stalled and reset replies, a tile that took 336 s to arrive, eight forms of
+  Retry-After, throttles over https with no length, Go's file server over https, and bad certificates.
+- Stray files and links in the cache, a cache inside another, files removed or replaced during a run, a limit
+  on a file's size, closed standard streams, and three signals at three moments each.
+- Saved histories just under, at and over limits of 1 to 100,000, with periods of an hour to a year.
+- Indexes of up to 202 MB, up to 16,200 regions, and one grid cut into tiles in several ways.
+
+I saw no panic, no window over the limit, and no wrong figure for cells that the index described exactly. The
+code hasn't changed since the first review, so its two bugs are still open. I didn't check what README.md
+calls proved.
+
+### Bug 3: many regions take minutes if the tiles are bands of latitude
+- **Input.** The demo archive's grid of 721 by 1,440 cells, with `tile_rows` 10, `tile_columns` 1440 and
+  `block_size` 65536, for 1991-01 to 2020-12. Every tile is in the cache already. The regions are the globe's
+  2,592 boxes of 5 degrees, `rS_W=S,S+4.75,W,W+4.75`, as for a comparison with a coarser record.
+- **Right answer.** The table in well under a minute. No cell is in two boxes. One region for the whole globe
+  takes 8 s from the same cache, and the same boxes take 19 s if the tiles are 361 by 720.
+- **What it did.** It took 240 s, with no request but the index's. With `tile_rows` 1, a single year took
+  64 s, against 1.6 s for the globe. With `tile_rows` 10 and 16,200 boxes of 2 degrees, a year took 41 s.
+
+### Bug 4: a stray link in a variable's folder stops every download
+- **Input.** The ticket's archive and options, with `--archive` at `/v2`. First run `mkdir -p tiles/t2m`,
+  `touch README` and `ln -s ../../README tiles/t2m/README`. A link to an empty folder outside the cache does the
+  same, and so does one to an outside path that doesn't exist, as on a disk that isn't mounted.
+- **Right answer.** The row `a,2020-01,2,2`, as with a plain stray file or an empty folder there. NOTES.md has a
+  run stop if another copy of the tile "is there but can't be read", and here there's no such copy.
+- **What it did.** It exited with 3 before it requested the tile: "tiles/t2m/README/2020-01/0.f32: access is
+  denied". It also advised editing package.stet or using `Path.any_links`, which a user can't do.
+
+### For the owner to decide
+7. **No part of the cache can be moved to another disk and linked back.** If `tiles/t2m`, an archive's folder,
+   a month or a tile is a link to somewhere outside the cache, the run exits with 3 as in bug 4, even if every
+   tile is intact. A link for the whole cache works. That may be wanted, but README.md doesn't say so.
+8. **A download that's getting somewhere can be given up, and then never ends.** A tile of 1,040,000 bytes was
+   one block, and the connection broke after each 100 KB. Each request went on from the last, but the run gave
+   up at the eighth, with 800 KB in hand. The next run began at byte 0 and failed in the same place. NOTES.md
+   gives both rules. Whole replies of 100 KB each do finish.
+9. **A retry date that doesn't end in `GMT` is cut to one period.** A 429 whose Retry-After was ten minutes ahead,
+   and ended in `UTC` or `+0000` or was in ISO form, was asked again two or three times in 6 s, with `--per 1s`.
+   Nothing said that a delay couldn't be read. HTTP doesn't allow those forms, but they're an easy slip for a
+   server, and NOTES.md's whole period may be far less than it asked for.
+10. **One archive's delay holds up its mirror.** While one run waited out `Retry-After: 86400`, a run for the same
+    variable and cache at another host sent nothing, and said "waiting for another run to finish". NOTES.md
+    has them take turns, but this turn lasts a day unless the first run is stopped.
+11. **A tile that's replaced during its download is deleted.** I renamed an intact copy over it, as rsync would.
+    The run exited with 3, "no such file or folder", and the intact copy was gone. README.md takes for granted
+    that nobody else changes a tile during a run.
+12. **A fill value that's a digit short is averaged in, with no warning.** With `"fill_value": -3.402823e+38`
+    and cells of 1, 3 and the lowest 32-bit float, the mean was -1.1342745e+38 from 3 cells. The index is at
+    fault, but seven digits is a common way to print that number. A bare `NaN` or `null` as the fill value is
+    refused, while `"NaN"` works.
