@@ -21,7 +21,8 @@ data Layout {
   longitudes: List<F64> = [0.0, 90.0, 180.0, 270.0],
   tile_rows: Int = 3,
   tile_columns: Int = 3,
-  divisor: F32 = 1.0,  // 10 if the grids are in tenths
+  divisor: F32 = 1.0,         // 10 if the grids are in tenths
+  floats: List<F32>? = none,  // if it's set, the grids hold positions in this list
 }
 
 const fill = -9999
@@ -36,12 +37,15 @@ fn Layout.number_at(self, at: Int) -> Int {
   row / @tile_rows * @longitudes.size.ceil_div(@tile_columns) + column / @tile_columns
 }
 
+fn Layout.cell(self, value: Int) -> F32 {
+  if @floats is some(floats) { return floats[value] }
+  if value == fill { F32(fill) } else { F32(value) / @divisor }
+}
+
 fn tile_of(grid: Grid, number: Int, layout: Layout = Layout {}) -> List<u8> {
   var cells = List<F32>()
   for at, value in grid {
-    if layout.number_at(at) == number {
-      cells.push(if value == fill { F32(fill) } else { F32(value) / layout.divisor })
-    }
+    if layout.number_at(at) == number { cells.push(layout.cell(value)) }
   }
 
   encode_cells(cells)
@@ -55,6 +59,7 @@ fn month_name(index: Int) -> Text { "{2020 + index / 12}-{(index % 12 + 1).zero_
 shared type FakeArchive {
   layout: Layout = Layout {},
   block_size: Size = block_size,
+  fill_value: Text = "{fill}",
   grids: List<Grid> = [january, january.map(value => if value == fill { 0 } else { value * 2 })],
   months: List<Text>? = none,
   others: Map<Text, List<Grid>> = Map(),
@@ -86,7 +91,7 @@ fn FakeArchive.index(self, grids: [Grid]) -> Text {
   """
     \{"latitudes": {@layout.latitudes}, "longitudes": {@layout.longitudes},
     "tile_rows": {@layout.tile_rows}, "tile_columns": {@layout.tile_columns},
-    "block_size": {@block_size}, "fill_value": {fill}, "months": {json.encode(months)}\}
+    "block_size": {@block_size}, "fill_value": {@fill_value}, "months": {json.encode(months)}\}
     """
 }
 
@@ -494,6 +499,39 @@ test "a season has its months' fewest cells, and no mean if one of them has none
     expect run.stdout == "region,season,mean,cells\na,2020-MAM,3.0108695,1\nb,2020-MAM,,0\n"
     expect not run.stderr.contains("left over")
   })
+}
+
+// ## Fill values
+
+const highest = F32.max_value()
+const lowest = -highest
+
+// Returns the mean and the count that are printed for these cells.
+fn figures_with_fill(fill_value: Str, cells: [F32]) -> Text {
+  stock_archive([("2020-01", List.filled_by(cells.size, at => at))])
+  Peers.layout.floats = copy cells
+  Peers.fill_value = fill_value
+
+  var table = ""
+  with_archive(() => {
+    table = ask("--from 2020-01 --to 2020-01 --region a=0,0,0,360").stdout
+  })
+
+  table.trim_prefix("region,month,mean,cells\na,2020-01,").trim()
+}
+
+test "a fill value beyond 3e38 stands for the cells beyond it on the same side" {
+  (fill_value, cells, figures): (Str, [F32; 3], Str) = each(
+    ("-3.402823e+38", [1.0, 3.0, lowest], "2,2"),
+    ("-3.40282e+38", [1.0, 3.0, lowest], "2,2"),
+    ("-3.4e+38", [1.0, 3.0, lowest], "2,2"),
+    ("3.402823e+38", [1.0, 3.0, highest], "2,2"),
+    ("-3.402823e+38", [lowest; 3], ",0"),
+    ("-3.402823e+38", [highest; 3], "3.4028235e+38,3"),
+    ("-2.9e+38", [lowest; 3], "-3.4028235e+38,3"),
+    ("-9999", [-9999.0, -9999.0, -9998.999], "-9998.999,1"),
+  )
+  expect figures_with_fill(fill_value, cells) == figures
 }
 
 // ## Baselines
