@@ -534,6 +534,12 @@ test "a fill value beyond 3e38 stands for the cells beyond it on the same side" 
   expect figures_with_fill(fill_value, cells) == figures
 }
 
+test "the lowest or highest float is missing, with however many digits the index prints it" {
+  (sign, cell) = each(("-", lowest), ("", highest))
+  digits = (F64(highest) / 1e38).to_fixed(each(1..=16))
+  expect figures_with_fill("{sign}{digits}e+38", [1.0, 3.0, cell]) == "2,2"
+}
+
 // ## Baselines
 
 fn stock_julys() {

@@ -24,9 +24,21 @@ fn is_missing(value: F32, fill_value: F32) -> Bool { value == fill_value or not 
 // What one cell adds to a mean.
 pub spec data Term { value: F32, weight: F64 }
 
+// True if the cell is a measurement, by the rule that README.md gives.
+spec fn is_data(value: F32, fill_value: F32) -> Bool {
+  value.is_finite()
+    and if fill_value < -3e38 {
+      value >= -3e38
+    } else if fill_value > 3e38 {
+      value <= 3e38
+    } else {
+      value != fill_value
+    }
+}
+
 // A cell's term, or none if it's missing.
 pub spec fn terms_of(value: F32, fill_value: F32, weight: F64) -> [Term] {
-  if value != fill_value and value.is_finite() { [Term { value, weight }] } else { [] }
+  if is_data(value, fill_value) { [Term { value, weight }] } else { [] }
 }
 
 // The two sides of the mean's fraction.
@@ -57,10 +69,13 @@ pub fn Sum.add(edit self, value: F32, fill_value: F32, weight: Weight) {
   claim identical(@terms, old @terms + terms_of(value, fill_value, weight))
 
   // A missing cell changes nothing.
-  claim if value == fill_value or not value.is_finite() { identical(self, old self) }
+  claim if not is_data(value, fill_value) { identical(self, old self) }
+
+  // The fill value itself is always missing.
+  claim if value == fill_value { identical(self, old self) }
 
   // Any other is counted once, with the same weight above and below the line.
-  claim if value != fill_value and value.is_finite() {
+  claim if is_data(value, fill_value) {
     @cells == old @cells + 1
       and identical(@weighted, old @weighted + weight * F64(value))
       and identical(@total_weight, old @total_weight + weight)
