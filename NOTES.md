@@ -21,7 +21,8 @@ None.
 13. A loop of redirects always ends.
 
 ## Other rules
-- NaN and the infinities are missing cells too, whatever the fill value is.
+- The fill value and 3e38 are compared with the cells as 32-bit floats, so a value that prints as 3e+38 isn't
+  above 3e38. A fill value that's too large for a 32-bit float, such as -3.403e+38, is beyond 3e38 like any other.
 - A region that has no cell's center in it gets a row with no mean and 0 cells.
 - Rows come region by region, in the order given, and then in order of time. Two regions can't share a name.
 - A winter belongs to the year of its January. Only periods that lie wholly within `--from` and `--to` get

@@ -136,6 +136,10 @@ each block of each tile:
 little-endian 32-bit float for each cell, a row at a time. The tiles on the grid's last edges may be
 smaller, and so may a tile's last block.
 
+A cell is missing if it equals the fill value, or is NaN or an infinity. The lowest and highest floats are
+often printed a few digits short, so if the fill value is below -3e38, every cell below -3e38 is missing,
+and if it's above 3e38, every cell above 3e38 is.
+
 The index's coordinates are rounded to six places. One that's then no more than 0.00002 from a whole
 thousandth of a degree is that thousandth, for every purpose, so 45.099998474121094 is 45.1. Any other
 stays as it is, even if a 32-bit float once moved it. An index in which two rows or two columns come to
@@ -147,8 +151,8 @@ The index has no size limit and is held in memory, so one that never ends would 
 
 Proved, for any size of grid, limit or delay:
 - **Weights.** Every latitude has a weight above zero. That the weight is the cosine is only tested.
-- **Means.** A missing cell changes nothing. Any other is counted once, with the same weight in the sum
-  and in the total. With no cells there's no mean, and its place in the table is empty.
+- **Means.** A cell that's missing by the rule above changes nothing. Any other is counted once, with the
+  same weight in the sum and in the total. With no cells there's no mean, and its place in the table is empty.
 - **Cells.** The tiles have each cell of the index's grid once, in the index's order. A region's sum for a
   month has exactly the cells that are in its box, from all of that month's tiles, each with the value that
   the tile holds and its own latitude's weight.

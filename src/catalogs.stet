@@ -11,7 +11,7 @@ data Index is Json {
   tile_rows: Count,
   tile_columns: Count,
   block_size: Count,
-  fill_value: F32,
+  fill_value: json.RawJson,
   months: Map<YearMonth, List<List<Checksum>>>,
 }
 
@@ -183,14 +183,25 @@ fn Index.tiles(self) -> List<Tile> {
   cut_grid(latitudes, longitudes, @tile_rows, @tile_columns)
 }
 
+// The lowest float may be printed as -3.403e+38, which is too low to be one. That's read as an
+// infinity, which stands for the same cells. Any other isn't read as an F64, or it'd round twice.
+fn Index.read_fill_value(self) -> F32 {
+  @fill_value.decode<F32>() catch _ {
+    F32(@fill_value.decode<F64>()) catch e { fail InvalidIndex { reason: "fill_value: {e}" } }
+  }
+}
+
 pub fn parse(text: [u8]) -> Catalog {
   claim if succeeds {
     last Index.tiles(read) returned grid
       and result.tiles == grid
-      and identical(result.fill_value, read.fill_value)
+      and last Index.read_fill_value(same) returned fill_value
+      and identical(same, read)
+      and identical(result.fill_value, fill_value)
   }
 
   index = json.decode<Index>(text) catch e { fail InvalidIndex { reason: "{e}" } }
+  fill_value = index.read_fill_value()
   grid = index.tiles()
 
   var months = Map<YearMonth, List<Blocks>>()
@@ -207,5 +218,5 @@ pub fn parse(text: [u8]) -> Catalog {
     }
   }
 
-  Catalog { fill_value: index.fill_value, tiles: grid, months }
+  Catalog { fill_value, tiles: grid, months }
 }

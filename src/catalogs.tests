@@ -72,6 +72,16 @@ test "the fill value matches the cells' bits, with however many digits it's writ
   expect catalog.fill_value.bits() == 0x7cf0_0000
 }
 
+test "the fill value is the nearest 32-bit float, or an infinity if it's beyond them all" {
+  (written, nearest): (Str, F32) = each(
+    ("7.038531e-26", 7.038531e-26),  // By way of an F64, this would be one step off.
+    ("-3.403e+38", -F32.infinity()),
+    ("1e39", F32.infinity()),
+  )
+  expect parse(sample().replace("9.96921e36", written)).fill_value == nearest
+  expect parse(sample().replace("9.96921e36", `"NaN"`)).fill_value.is_nan()
+}
+
 test "an index that doesn't add up is refused" {
   (right, wrong, reason) = each(
     ("[90,", "[90.5,", "latitudes"),
@@ -85,7 +95,7 @@ test "an index that doesn't add up is refused" {
     (`"block_size": 10`, `"block_size": 16`, "tile 0 of 2020-01"),
     (`"months": {`, `"months": {}, "other": {`, "no months"),
     ("fill_value", "fill", "fill_value"),
-    ("9.96921e36", "1e39", "fill_value"),
+    ("9.96921e36", each("1e309", "null", `"none"`), "fill_value"),
     ("2020-01", "2020-13", "months"),
     ("aaaa", "aaaz", "SHA-256"),
   )

@@ -529,6 +529,8 @@ test "a fill value beyond 3e38 stands for the cells beyond it on the same side" 
     ("-3.402823e+38", [lowest; 3], ",0"),
     ("-3.402823e+38", [highest; 3], "3.4028235e+38,3"),
     ("-2.9e+38", [lowest; 3], "-3.4028235e+38,3"),
+    ("-3e38", [-3e38, -3e38, lowest], "-3.4028235e+38,1"),
+    ("3.4e38", [3e38, 3.0000002e38, highest], "3e+38,1"),
     ("-9999", [-9999.0, -9999.0, -9998.999], "-9998.999,1"),
   )
   expect figures_with_fill(fill_value, cells) == figures

@@ -18,8 +18,16 @@ pub fn weight_at(latitude: Latitude) -> Weight {
   if cosine > pole_weight { cosine } else { pole_weight }
 }
 
+// A fill value beyond this is meant as the highest or lowest float, but is often printed too short.
+const extreme: F32 = 3e38
+
 // NaN and the infinities aren't measurements either, and one of them would spoil a whole mean.
-fn is_missing(value: F32, fill_value: F32) -> Bool { value == fill_value or not value.is_finite() }
+fn is_missing(value: F32, fill_value: F32) -> Bool {
+  value == fill_value
+    or not value.is_finite()
+    or (fill_value < -extreme and value < -extreme)
+    or (fill_value > extreme and value > extreme)
+}
 
 // What one cell adds to a mean.
 pub spec data Term { value: F32, weight: F64 }
