@@ -54,7 +54,8 @@ None.
   Retry-After and its status is 400 or above. Any other holds nothing back.
 - After a 408, 425, 429 or 5xx, a minute's silence, a broken connection or a wrong checksum, it tries
   again. It gives up on a file at the eighth such failure since a block was last verified.
-- An index that comes with no length and isn't JSON is taken for a broken connection.
+- A reply with no length ends when its connection closes, over https too, with or without TLS's close_notify.
+  An index that comes that way and isn't JSON is taken for a broken connection.
 - Each redirect that's followed is another request, so it waits for the limit and for any retry delay. It
   isn't one of the eight failures, but a redirect whose body breaks off is a broken connection.
 - A redirect may spell the host in any of the ways above, and give or leave out the default port. The request

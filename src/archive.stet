@@ -168,6 +168,7 @@ fn Archive.request(edit self, target: Target, range: ByteRange?) -> web.Call {
     timeout: patience,
     max_body: system.no_limit,
     truncate_body: true,
+    allow_close_delimited: true,  // A cut shows in the index's JSON, or in a tile's checksums.
   }
 
   @turns.begin()
