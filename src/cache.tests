@@ -132,6 +132,39 @@ test "a download is never given up while it's getting somewhere" {
   expect ranges_asked(List.filled_by(18, at => part(at, tile[at..], sent: 1))).ends_with(" 17-17")
 }
 
+const one_block: Str = "abcdefghijkl"
+
+// Returns whether a tile of one block was finished, and the ranges that were asked for.
+fn fetch_one_block(replies: [List<Step>]) -> (Bool, List<Text?>) {
+  heard = play(replies, source => {
+    kept = Cache.open("tiles", "t2m", "archive")
+    _ = kept.fetch(edit source, tile_name(), blocks_of(one_block, 12)) catch Unavailable { .. } {}
+  })
+
+  (io.read_text(own_path()) == one_block, heard.map(request => request.range))
+}
+
+// Each reply announces the rest of `contents`, and breaks after one byte of it.
+fn byte_by_byte(contents: Str) -> List<List<Step>> {
+  List.filled_by(12, at => part(at, contents[at..], sent: 1, of: contents))
+}
+
+test "a block is finished however often its connection breaks" {
+  (is_finished, ranges) = fetch_one_block(byte_by_byte(one_block))
+  expect is_finished and ranges.size == 12
+  for at, range in ranges { expect range == "bytes={at}-11" }
+}
+
+test "a block is given up after eight breaks that bring nothing new, or eight wrong checksums" {
+  replies = each(
+    List.filled(8, part(0, one_block, sent: 0, of: one_block)),
+    List.filled(9, cut_reply(200, [], one_block, 1)),
+    List.filled(8, byte_by_byte(one_block.upper_ascii())).flatten(),
+  )
+  (is_finished, ranges) = fetch_one_block(replies)
+  expect not is_finished and ranges.size == replies.size
+}
+
 test "a block that's damaged on the way is asked for again" {
   expect ranges_asked([part(0, "abcdefghiXklmnopqr"), part(8, tile[8..])]) == "0-17 8-17"
 }

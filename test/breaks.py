@@ -1,0 +1,29 @@
+#!/usr/bin/env python3
+# Runs the built program over a real socket, on a block of a megabyte whose connection keeps breaking.
+import os
+import pathlib
+
+import demo_archive
+import small_archive
+
+TILE = small_archive.tile_of(range(260_000))
+ranges = []
+
+
+class Archive(demo_archive.Archive):
+    def do_GET(self):
+        if self.path.endswith("index.json"):
+            return self.reply(200, {}, small_archive.index_of(TILE))
+        ranges.append(self.headers["Range"])
+        first = int(ranges[-1].removeprefix("bytes=").split("-")[0])
+        self.reply(206, {"Content-Range": f"bytes {first}-{len(TILE) - 1}/{len(TILE)}"}, TILE[first:])
+
+    def send_body(self, body):
+        self.wfile.write(body[:100_000] if ranges else body)
+
+
+demo_archive.start(int(os.environ["PORT"]), Archive)
+run = small_archive.run(os.environ["URL"])
+assert run.stdout == small_archive.table_of("129999.5,260000"), run
+assert ranges == [f"bytes={first}-1039999" for first in range(0, 1_040_000, 100_000)], ranges
+assert [path.read_bytes() for path in pathlib.Path("tiles").rglob("*.f32")] == [TILE]
