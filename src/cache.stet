@@ -186,7 +186,7 @@ fn fetch_range(
   file: io.File,
   edit retries: Backoff,
 ) {
-  proved require download.lacks(range)
+  proved require download.lacks(range) and download.next_range() == range
 
   claim before Archive.open_range(_, _, asked) { asked == range }
 
@@ -200,6 +200,16 @@ fn fetch_range(
   // None is left unwritten.
   claim after Download.receive returned :verified(_, contents) {
     io.File.write_at(file, _, contents) called
+  }
+
+  // A request is held against the archive only if it got no further, or brought a wrong block.
+  claim if fails Setback(_) {
+    download.position() == (old download).position() or Download.receive returned :damaged
+  }
+
+  // Any other did get further, so a download that's getting nowhere uses up its attempts.
+  claim if succeeds {
+    download.position() > (old download).position() and not Download.receive returned :damaged
   }
 
   var transfer = source.open_range(name, range)

@@ -134,13 +134,17 @@ test "a download is never given up while it's getting somewhere" {
 
 const one_block: Str = "abcdefghijkl"
 
+// Expects the fetch to use all of the replies, whether it then finishes or gives up.
+fn try_fetch(expected: Blocks, replies: [List<Step>]) -> List<Heard> {
+  play(replies, source => {
+    kept = Cache.open("tiles", "t2m", "archive")
+    _ = kept.fetch(edit source, tile_name(), expected) catch Unavailable { .. } {}
+  })
+}
+
 // Returns whether a tile of one block was finished, and the ranges that were asked for.
 fn fetch_one_block(replies: [List<Step>]) -> (Bool, List<Text?>) {
-  heard = play(replies, source => {
-    kept = Cache.open("tiles", "t2m", "archive")
-    _ = kept.fetch(edit source, tile_name(), blocks_of(one_block, 12)) catch Unavailable { .. } {}
-  })
-
+  heard = try_fetch(blocks_of(one_block, 12), replies)
   (io.read_text(own_path()) == one_block, heard.map(request => request.range))
 }
 
@@ -163,6 +167,68 @@ test "a block is given up after eight breaks that bring nothing new, or eight wr
   )
   (is_finished, ranges) = fetch_one_block(replies)
   expect not is_finished and ranges.size == replies.size
+}
+
+type Ending = as_announced | closed | reset | silent
+type Few = Int where 0 <= it <= 6
+type BlockSize = Int where 1 <= it <= 18
+data Answer { size: Few, ignores_range: Bool, is_wrong: Bool, ending: Ending }
+
+fn Answer.steps(self, start: Size, end: Size) -> List<Step> {
+  contents = if @is_wrong { tile.upper_ascii() } else { Text(tile) }
+  announced = if @ending is :as_announced { contents[start..end] } else { contents[start..] }
+  steps = if @ignores_range {
+    cut_reply(200, [], announced, end)
+  } else {
+    part(start, announced, sent: end - start)
+  }
+
+  match @ending {
+    :as_announced | :closed => steps
+    :reset => [steps[0], Step { after_ms: 10, action: :reset }]
+    :silent => [steps[0]]
+  }
+}
+
+test "however answers end, a failure is one that brings nothing new or a wrong block" (
+  answers: [Answer; 30],
+  size: BlockSize,
+) {
+  var replies = List<List<Step>>(), ranges = List<Text?>(), were_failures = List<Bool>()
+  var at = 0, is_spoiled = false, failures = 0
+  whole = Answer { size: 6, ignores_range: false, is_wrong: false, ending: :as_announced }
+  while at < tile.size and failures < 8 {
+    answer = answers.get(replies.size) else whole
+    start = if answer.ignores_range { 0 } else { at }
+    end = min(start + answer.size, tile.size)
+    replies.push(answer.steps(start, end))
+    ranges.push("bytes={at}-17")
+
+    var is_failure = end <= at
+    while at < end and not is_failure {
+      at += 1
+      is_spoiled = is_spoiled or answer.is_wrong
+      if at % size != 0 and at != tile.size { continue }
+      if is_spoiled {
+        (at, is_spoiled, is_failure) = ((at - 1) / size * size, false, true)
+      } else {
+        failures = 0
+      }
+    }
+
+    if is_failure { failures += 1 }
+    were_failures.push(is_failure)
+  }
+
+  heard = try_fetch(blocks_of(tile, size), replies)
+  expect heard.map(request => request.range) == ranges
+  expect io.read_text(own_path()) == if at == tile.size { tile } else { tile[..at - at % size] }
+
+  // Only a failure is followed by a pause, beyond the minute that it takes to notice a silence.
+  for number in 1..heard.size {
+    pause = (heard[number].at - heard[number - 1].at).ms() % 60_000
+    expect were_failures[number - 1] or pause < 100
+  }
 }
 
 test "a block that's damaged on the way is asked for again" {

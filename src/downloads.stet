@@ -15,7 +15,8 @@ pub type Download {
     not @verified[@current] and @position() < min((@current + 1) * @blocks.block_size, @blocks.size)
   }
 
-spec fn Download.position(self) -> Int { @current * @blocks.block_size + @pending.size }
+// Every byte before this one is verified or pending.
+pub spec fn Download.position(self) -> Int { @current * @blocks.block_size + @pending.size }
 
 // Returns the first block from `from` on whose mark is `wanted`, or else the number of blocks.
 fn find_block(verified: [Bool], from: Size, wanted: Bool) -> Size {
@@ -84,6 +85,9 @@ pub fn Download.receive(edit self, at: Size, bytes: [u8]) -> Arrival {
   } else {
     @verified == old @verified
   }
+
+  // Only a wrong checksum loses ground.
+  claim result is :damaged or @position() > (old self).position() or identical(self, old self)
 
   if @is_complete() { return :needs_more }
   block = @current
