@@ -5,8 +5,8 @@ None.
 
 ## Rules that must always hold
 1. I never download again what was verified in my cache, whichever archives I use in between.
-2. A tile that was resumed is byte for byte what a fresh download gives, and an archive's means come
-   only from bytes that match that archive's own checksums.
+2. A tile is byte for byte what a fresh download gives, however often it was resumed or its connection
+   broke, and an archive's means come only from bytes that match that archive's own checksums.
 3. A missing cell adds to neither the weighted sum nor the total weight, and isn't counted.
 4. A region whose cells are all missing has no mean, rather than zero.
 5. No cell's weight is negative, even at the poles.
@@ -18,7 +18,7 @@ None.
 10. No tile is requested that no row needs.
 11. I get the same table through a redirect as from the new address itself.
 12. No request goes to a scheme, host or port that I didn't name.
-13. A loop of redirects always ends.
+13. A loop of redirects always ends, and so does a download that's getting nowhere.
 
 ## Other rules
 - The fill value and 3e38 are compared with the cells as 32-bit floats, so a value that prints as 3e+38 isn't
@@ -54,6 +54,9 @@ None.
   Retry-After and its status is 400 or above. Any other holds nothing back.
 - After a 408, 425, 429 or 5xx, a minute's silence, a broken connection or a wrong checksum, it tries
   again. It gives up on a file at the eighth such failure since a block was last verified.
+- A request for a tile that breaks or falls silent after bringing bytes that the run lacked isn't a failure. The
+  rest is asked for at once, as after a short reply, and the earlier failures still count. An index can't be
+  resumed, so each of its breaks is a failure.
 - A reply with no length ends when its connection closes, over https too, with or without TLS's close_notify.
   An index that comes that way and isn't JSON is taken for a broken connection.
 - Each redirect that's followed is another request, so it waits for the limit and for any retry delay. It

@@ -175,7 +175,9 @@ Proved, for any size of grid, limit or delay:
   archive gets its own folder, and that all the others are looked in, are only tested.
 - **Downloads.** A requested range lies within its tile and overlaps no verified block. Only blocks with
   the right SHA-256 are written, each in its own place. A tile is only used once every block was found
-  on disk or written. Writing the Range header, and that a download gets to its end, are only tested.
+  on disk or written. A request for a tile ends as a failure to be tried again only if it brought nothing
+  new or a wrong block, and otherwise ends well only if it got further. Writing the Range header, counting
+  the failures up to eight, and that a download gets to its end, are only tested.
 - **The limit.** A request is sent only when there's room for it in the period before. Every request is
   counted, including each one that a redirect leads to, and the HTTP library is told not to retry or
   redirect by itself. A request is saved in the history before it's sent, and stays there for the longest

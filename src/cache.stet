@@ -213,7 +213,14 @@ fn fetch_range(
   }
 
   var transfer = source.open_range(name, range)
-  while not download.is_complete() and transfer.advance() {
+  while not download.is_complete() {
+    // An answer that breaks off after bringing something new is just a short one.
+    has_piece = transfer.advance() catch Setback(broken) {
+      if download.next_range() == range { fail broken }
+      return
+    }
+
+    if not has_piece { break }
     loop {
       match download.receive(transfer.at, transfer.piece) {
         :needs_more => break
