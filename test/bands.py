@@ -70,3 +70,8 @@ demo_archive.start(int(os.environ["PORT"]), Archive)
 os.environ["XDG_STATE_HOME"] = os.path.abspath("state")
 MONTHS = [f"{year}-{month:02}" for year in (1991, 1992) for month in range(1, 13)]
 expect_quick(BOXES, MONTHS, [(10, 1440), (1, 1440)])
+
+# The same goes for tiles of any shape, and for those that no region has a cell in.
+SHAPES = [(1, 720), (2, 1439), (30, 30), (721, 4), (721, 1440)]
+expect_quick(BOXES, MONTHS[:6], SHAPES)
+expect_quick([box for box in BOXES if int(box.split(",")[2]) >= 180], MONTHS[:6], SHAPES)
