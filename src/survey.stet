@@ -11,7 +11,7 @@ import ./periods { PartOfYear }
 import ./questions { Question }
 import ./regions { Region }
 import ./report { Row }
-import ./tiles { Tile }
+import ./tiles { RegionColumns, Tile }
 
 // Says which file the archive couldn't supply, and why.
 pub data NotSupplied { file: Text, reason: Text }
@@ -55,9 +55,11 @@ fn add_tile(
   cached: CachedTile,
   fill_value: F32,
   regions: [Region],
+  found: RegionColumns,
   edit sums: List<Sum>,
 ) {
   require sums.size == regions.size
+  proved require tiles.are_columns(found, tile.longitudes, regions)
 
   claim sums.size == regions.size
   claim every contents: List<List<u8>> {
@@ -68,7 +70,24 @@ fn add_tile(
     }
   }
 
-  for at, region in regions { tile.add_cells(region, fill_value, edit sums[at], cached) }
+  for at, columns in found {
+    invariant every contents: List<List<u8>> {
+      if cache.holds(contents) and contents.get(cached.number) is some(bytes) {
+        every other, region in regions {
+          if found.has(other) and not _rest.has(other) {
+            identical(
+              sums[other].terms,
+              (old sums)[other].terms + tile.terms(region, fill_value, bytes),
+            )
+          } else {
+            identical(sums[other].terms, (old sums)[other].terms)
+          }
+        }
+      }
+    }
+
+    tile.add_cells(regions[at], columns, fill_value, edit sums[at], cached)
+  }
 }
 
 // Returns a sum for each region.
@@ -77,8 +96,13 @@ fn sum_month(
   kept: Cache,
   catalog: Catalog,
   question: Question,
+  columns: [Frozen<RegionColumns>],
   month: YearMonth,
 ) -> List<Sum> {
+  proved require columns.size == catalog.tiles.size and every number, tile in catalog.tiles {
+    tiles.are_columns(columns[number].value, tile.longitudes, question.regions)
+  }
+
   claim if succeeds { result.size == question.regions.size }
 
   // Each region's sum has each of its cells in every tile once, and no others.
@@ -114,14 +138,15 @@ fn sum_month(
       }
     }
 
-    if not question.regions.any(region => tile.overlaps(region)) { continue }
+    found = columns[number].value
+    if not found.any((at, _) => tile.has_row_in(question.regions[at])) { continue }
 
     name = TileName { variable: question.variable, month, number }
     cached = kept.fetch(edit source, name, expected[number]) catch Unavailable { reason } {
       fail NotSupplied { file: name.text(), reason }
     }
 
-    add_tile(tile, cached, catalog.fill_value, question.regions, edit sums)
+    add_tile(tile, cached, catalog.fill_value, question.regions, found, edit sums)
   }
 
   sums
@@ -207,12 +232,13 @@ pub fn answer(edit source: Archive, folder: Path, question: Question) -> List<Ro
   months = question.months()
   kept = Cache.open(folder, question.variable, source.name)
   catalog = read_catalog(edit source, question.variable, months)
+  columns = tiles.find_columns(catalog.tiles, question.regions)
   var sums = List<List<Sum>>()
   for index, month in months {
     invariant sums.size == index
     invariant every done in 0..index { was_summed(months[done], sums[done]) }
 
-    sums.push(sum_month(edit source, kept, catalog, question, month))
+    sums.push(sum_month(edit source, kept, catalog, question, columns, month))
   }
 
   to_rows(question, months, sums)

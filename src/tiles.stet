@@ -16,9 +16,13 @@ fn Tile.row_size(self) -> Size { @longitudes.size * cell_size }
 
 pub fn Tile.size(self) -> Size { @latitudes.size * @row_size() }
 
-pub fn Tile.overlaps(self, region: Region) -> Bool {
+pub fn Tile.has_row_in(self, region: Region) -> Bool {
   @latitudes.any(latitude => region.has_latitude(latitude))
-    and @longitudes.any(longitude => region.has_longitude(longitude))
+}
+
+pub spec fn Tile.overlaps(self, region: Region) -> Bool {
+  (any latitude in @latitudes { region.has_latitude(latitude) })
+    and any longitude in @longitudes { region.has_longitude(longitude) }
 }
 
 // The value of cell number `at`. There's no such cell if the bytes end first.
@@ -55,20 +59,70 @@ pub spec fn Tile.terms(self, region: Region, fill_value: F32, bytes: [u8]) -> [T
   range_list(0, @latitudes.size).flat_map(row => @row_terms(row, region, fill_value, bytes))
 }
 
-// True if the tile has this column, and it's between the region's west and east edges.
-spec fn Tile.has_column_in(self, column: Int, region: Region) -> Bool {
-  @longitudes.get(column) is some(longitude) and region.has_longitude(longitude)
+// True if there's such a column, and it's between the region's west and east edges.
+spec fn is_column_in(longitudes: [Longitude], column: Int, region: Region) -> Bool {
+  longitudes.get(column) is some(longitude) and region.has_longitude(longitude)
 }
 
-fn Tile.columns_in(self, region: Region) -> List<Size> {
-  claim result == range_list(0, @longitudes.size).filter(column => @has_column_in(column, region))
+spec fn columns_of(longitudes: [Longitude], region: Region) -> [Int] {
+  range_list(0, longitudes.size).filter(column => is_column_in(longitudes, column, region))
+}
+
+fn columns_in(longitudes: [Longitude], region: Region) -> List<Size> {
+  claim result == columns_of(longitudes, region)
 
   var columns = List<Size>()
-  for column, longitude in @longitudes {
+  for column, longitude in longitudes {
     if region.has_longitude(longitude) { columns.push(column) }
   }
 
   columns
+}
+
+// The columns that each region has in a tile, by the region's position. One with none is left out.
+pub type RegionColumns = Map<Size, List<Size>>
+
+pub spec fn are_columns(found: RegionColumns, longitudes: [Longitude], regions: [Region]) -> Bool {
+  (every at, columns in found {
+    at < regions.size and columns == columns_of(longitudes, regions[at])
+  })
+    and every at, region in regions {
+      found.has(at) == any longitude in longitudes { region.has_longitude(longitude) }
+    }
+}
+
+fn region_columns(longitudes: [Longitude], regions: [Region]) -> RegionColumns {
+  claim are_columns(result, longitudes, regions)
+
+  var found = RegionColumns()
+  for at, region in regions {
+    columns = columns_in(longitudes, region)
+    if not columns.is_empty() { found[at] = columns }
+  }
+
+  found
+}
+
+// Returns the regions' columns in each tile. Tiles that lie above one another share them, so the
+// search is made once for the width of the grid, however many bands it's cut into.
+pub fn find_columns(grid: [Tile], regions: [Region]) -> List<Frozen<RegionColumns>> {
+  claim result.size == grid.size
+  claim every number, tile in grid { are_columns(result[number].value, tile.longitudes, regions) }
+
+  var known = Map<List<Longitude>, Frozen<RegionColumns>>(), found = List<Frozen<RegionColumns>>()
+  for number, tile in grid {
+    invariant every longitudes, columns in known { are_columns(columns.value, longitudes, regions) }
+    invariant found.size == number
+    invariant every done in 0..number {
+      are_columns(found[done].value, grid[done].longitudes, regions)
+    }
+
+    found.push(known.get_or_insert_by(tile.longitudes, () => {
+      Frozen.of(region_columns(tile.longitudes, regions))
+    }))
+  }
+
+  found
 }
 
 spec fn column_terms(cells: [u8], columns: [Int], fill_value: F32, weight: F64) -> [Term] {
@@ -86,20 +140,20 @@ fn add_row(cells: [u8], columns: [Size], fill_value: F32, weight: Weight, edit s
 }
 
 // Adds the tile's cells that lie in the region to `sum`. Only one row is in memory at a time.
-pub fn Tile.add_cells(self, region: Region, fill_value: F32, edit sum: Sum, cached: CachedTile) {
+pub fn Tile.add_cells(
+  self,
+  region: Region,
+  columns: [Size],
+  fill_value: F32,
+  edit sum: Sum,
+  cached: CachedTile,
+) {
+  proved require columns == columns_of(@longitudes, region)
+
   claim every contents: List<List<u8>> {
     if succeeds and cache.holds(contents) and contents.get(cached.number) is some(bytes) {
       identical(sum.terms, old sum.terms + @terms(region, fill_value, bytes))
     }
-  }
-
-  columns = @columns_in(region)
-  if columns.is_empty() {
-    prove every bytes: List<u8> { @terms(region, fill_value, bytes).size == 0 } by {
-      no_terms_outside(self, region, fill_value, bytes)
-    }
-
-    return
   }
 
   for row, latitude in @latitudes {

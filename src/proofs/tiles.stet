@@ -40,8 +40,7 @@ proof fn columns_make_row(
 ) {
   require 0 <= row < tile.latitudes.size and region.has_latitude(tile.latitudes[row])
   require tile.has_row(bytes, row, cells)
-  require columns
-    == range_list(0, tile.longitudes.size).filter(column => tile.has_column_in(column, region))
+  require columns == columns_of(tile.longitudes, region)
 
   claim identical(
     column_terms(cells, columns, fill_value, means.weight_at(tile.latitudes[row])),
@@ -52,7 +51,7 @@ proof fn columns_make_row(
 
   filter_flat_map(
     range_list(0, tile.longitudes.size),
-    column => tile.has_column_in(column, region),
+    column => is_column_in(tile.longitudes, column, region),
     column => tile.cell_terms(row, column, region, fill_value, bytes),
   )
   flat_map_same(
