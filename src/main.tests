@@ -1,4 +1,5 @@
 // These tests run the real main against a fake archive, on a simulated disk, network and clock.
+import file_details
 import json
 import sim
 import tasks
@@ -398,6 +399,29 @@ test "a mistake on the command line sends nothing" {
   with_archive(() => {
     run = run_command(command("--to 2020-01 --region a=0,0,0,0").replace(right, wrong))
     expect run.exit_code == 2 and run.stderr.contains(message) and Peers.requests.is_empty()
+  })
+}
+
+test "a file that's in the way of the variable's folder or the archive's is named" {
+  file = each("tiles/t2m", "tiles/t2m/127.0.0.1_9_eda671af302bb083")
+  with_archive(() => {
+    write_file(file, "not a folder\n")
+    if file != "tiles/t2m" { write_file("tiles/t2m/README", "my tiles\n") }
+    arguments = command("--to 2020-01 --region alps=45.1,47.9,5.1,16.2")
+    run = run_command(arguments.replace(peer_address("archive"), "http://127.0.0.1:9"))
+    expect run.exit_code == 3 and run.stderr.contains(file) and run.stdout == ""
+  })
+}
+
+test "many regions are checked, and then the cache, before anything is sent" {
+  (option, exit_code, message) =
+    each(("--cache notes.txt", 3, "notes.txt"), ("--region r0_0=5,9.75,0,4.75", 2, "same name"))
+  regions = List.filled_by(72, at => "--region r0_{at * 5}=0,4.75,{at * 5},{at * 5 + 4}.75")
+  with_archive(() => {
+    write_file("notes.txt", "not a folder\n")
+    arguments = command("--to 2020-01 {regions.join(" ")} {option}")
+    run = run_command(arguments.replace(peer_address("archive"), "https://localhost:9/latest"))
+    expect run.exit_code == exit_code and run.stderr.contains(message) and run.stdout == ""
   })
 }
 
@@ -1118,6 +1142,58 @@ test "runs at the same time share the limit through their redirects" {
   with_archive(() => {
     runs = tasks.map_index(3, _ => run_command(arguments))
     expect runs.all(run => run.stdout == two_cells_table) and Peers.requests.size == 8
+  })
+}
+
+// ## Links in the cache
+
+fn link(at: Str, target: Str) {
+  main_host().run_function(() => {
+    io.make_folders(system.any_path(at.cut_last('/').0))
+    file_details.make_symlink(system.any_path(target), system.any_path(at))
+  })
+}
+
+fn ask_for_two_cells(peer: Str = "archive") -> CommandResult {
+  question = "--variable t2m --from 2020-01 --to 2020-01 --region a=0,0,0,1"
+  run_command("--archive {peer_address(peer)} --limit 1000 --per 1s {question}")
+}
+
+fn two_cells_downloaded() -> CommandResult {
+  CommandResult {
+    stdout: two_cells_table,
+    stderr: "tilefetch: downloading {tile_file}, 2 of 2 blocks\n",
+  }
+}
+
+fn refusal_of(link_path: Str) -> CommandResult {
+  advice = "Only the whole cache can be linked to another disk"
+  CommandResult {
+    exit_code: 3,
+    stderr: "tilefetch: {link_path} is a link that leads out of the cache. {advice}\n",
+  }
+}
+
+test "a stray link out of the cache is passed over" {
+  stock_two_cells()
+  with_archive(() => {
+    write_file("outside/README", "my tiles\n")
+    link("tiles/t2m/README", each("../../outside/README", "../../outside", "/unmounted/disk"))
+    expect ask_for_two_cells() == two_cells_downloaded()
+  })
+}
+
+test "an archive's folder that's moved out and linked back stops that archive, and no other" {
+  stock_two_cells()
+  with_archive(() => {
+    expect ask_for_two_cells() == two_cells_downloaded()
+    folder = archive_folder("tiles")
+    main_host().run_function(() => io.rename(system.any_path(folder), "moved"))
+    link(folder, "/here/moved")
+
+    expect ask_for_two_cells() == refusal_of(folder)
+    expect ask_for_two_cells("mirror") == two_cells_downloaded()
+    expect months_requested().size == 2
   })
 }
 
