@@ -21,12 +21,12 @@ pub fn weight_at(latitude: Latitude) -> Weight {
 // A fill value beyond this is meant as the highest or lowest float, but is often printed too short.
 const extreme: F32 = 3e38
 
-// NaN and the infinities aren't measurements either, and one of them would spoil a whole mean.
+// NaN and the infinities aren't measurements either, and one of them would spoil a whole mean. The
+// bounds keep them out too, so that a cell takes only three comparisons.
 fn is_missing(value: F32, fill_value: F32) -> Bool {
-  value == fill_value
-    or not value.is_finite()
-    or (fill_value < -extreme and value < -extreme)
-    or (fill_value > extreme and value > extreme)
+  lowest = if fill_value < -extreme { -extreme } else { -F32.max_value() }
+  highest = if fill_value > extreme { extreme } else { F32.max_value() }
+  value == fill_value or not lowest <= value <= highest
 }
 
 // What one cell adds to a mean.
