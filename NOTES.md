@@ -40,6 +40,10 @@ None.
   its tiles are on disk.
 - A run that lacks a block stops if another archive's copy of that tile is there but can't be read,
   rather than download what it may already have.
+- A link that stays in the cache is followed. One that goes above the cache leads out, even if it comes back. So
+  does an absolute one, unless it begins with the cache's real path, or with the cache as given, from `$PWD`.
+- If `--cache` names a link inside ./tiles that leads out of it, or HOST.json is a link out of the state folder,
+  the run exits with 3.
 - A file in the cache may be incomplete or have gaps until a run that needs it has succeeded. A block
   that had only partly arrived when a run ended is fetched again from its start.
 - Requests are made one at a time. Each counts from when it was answered or given up, for the period

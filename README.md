@@ -117,6 +117,10 @@ one has bytes that match this archive's checksum, they're copied. So a mirror or
 cache costs no download, but its tiles take disk space twice. Any of these folders may be removed
 between runs.
 
+**Only the whole cache can be linked to another disk.** If the variable's folder, or this archive's own
+folder, month or tile, is a link that leads out of the cache, the run names the link and exits with 3. Any
+other link that leads out of the cache, or nowhere, is passed over as holding no tiles.
+
 When an archive revises a tile, only the changed blocks are fetched, and they replace its old ones.
 
 ## The archive
@@ -171,8 +175,9 @@ Proved, for any size of grid, limit or delay:
   that's within 0.00002, and otherwise isn't moved. That this undoes a 32-bit float's error is only tested,
   for every thousandth from -180 to 360.
 - **What's on disk.** A cached block is used, or copied from another archive's tile, if and only if it has
-  this archive's SHA-256. Fetching a tile changes only the copy in its own archive's folder. That each
-  archive gets its own folder, and that all the others are looked in, are only tested.
+  this archive's SHA-256. Fetching a tile changes only the copy in its own archive's folder, or what that's
+  linked to. That each archive gets its own folder, that all the others are looked in, and where a link
+  leads, are only tested.
 - **Downloads.** A requested range lies within its tile and overlaps no verified block. Only blocks with
   the right SHA-256 are written, each in its own place. A tile is only used once every block was found
   on disk or written. A request for a tile ends as a failure to be tried again only if it brought nothing
@@ -210,7 +215,8 @@ while the limiter is full.
 
 Tested, against simulated archives and over a real socket: a resumed tile equals a fresh one, no
 window has too many requests, and retry delays are obeyed. The tests include short, broken and
-damaged answers, chains of redirects, kills, power cuts, failing disks, several archives in one cache and
-runs at the same time, and compare the means, baselines and anomalies with a plain calculation. They go up
-to 10,000 requests a day, delays of years, a tile of 1,100 blocks, 120 regions and 127 years, and run this
-page's examples. It hasn't been run against a real archive.
+damaged answers, https, chains of redirects, kills, power cuts, failing disks, links and several archives in
+one cache, and runs at the same time, and compare the means, baselines and anomalies with a plain calculation.
+They go up to 10,000 requests a day, delays of years, a tile of 1,100 blocks, 127 years, and 2,592 regions,
+which are timed with tiles of many shapes. They run this page's examples too. It hasn't been run against a
+real archive.

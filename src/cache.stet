@@ -10,40 +10,50 @@ import time { YearMonth }
 import ./archive { Archive, Setback, TileName }
 import ./blocks { Blocks, ByteRange }
 import ./downloads { Download }
+import ./links { Top }
 import ./turns
 
 // One variable's tiles. Someone else may share the folder, and mustn't change a tile between its
-// check and its use, so they're kept out for as long as this exists.
+// check and its use, so they're kept out for as long as this exists. The folders are below `top`.
 pub unique type Cache {
-  own_folder: Path,
-  other_folders: List<Path>,
+  top: Top,
+  own_folder: Text,
+  other_folders: List<Text>,
   pub readonly variable: Text,
   pub readonly archive_name: Text,
   lock: io.Lock,
 }
 
-pub fn Cache.open(folder: Path, variable: Str, archive_name: Str) -> Cache {
-  variable_folder: Path = "{folder}/{variable}"
-  own_folder: Path = "{variable_folder}/{archive_name}"
+// A link out of the cache stands where this archive's tiles belong.
+pub data LinkedOut { link: Text }
 
+fn refuse_exit(top: Top, path: Str) {
+  if top.find_exit(path) is some(link) { fail LinkedOut { link: link.display() } }
+}
+
+pub fn Cache.open(folder: Path, variable: Str, archive_name: Str) -> Cache {
   // If an earlier run made these but couldn't sync them, each call makes up for only its deepest.
   io.make_folders(folder)
+  top = Top.open(folder)
+  variable_folder = top.inside(variable)
+  own_folder = "{variable}/{archive_name}"
+  refuse_exit(top, own_folder)
   io.make_folders(variable_folder)
-  io.make_folders(own_folder)
+  io.make_folders(top.inside(own_folder))
   lock = turns.lock("{variable_folder}/")
 
   // Earlier versions kept the months directly in the variable's folder, whatever the archive.
-  var other_folders: List<Path> = [variable_folder]
+  var other_folders: List<Text> = [variable]
   for name in io.list_names(variable_folder) {
     if name != archive_name and YearMonth.read(name) is none {
-      other_folders.push("{variable_folder}/{name}")
+      other_folders.push("{variable}/{name}")
     }
   }
 
-  Cache { own_folder, other_folders, variable, archive_name, lock }
+  Cache { top, own_folder, other_folders, variable, archive_name, lock }
 }
 
-fn tile_path(folder: Path, name: TileName) -> Path { "{folder}/{name.month}/{name.number}.f32" }
+fn tile_path(folder: Str, name: TileName) -> Text { "{folder}/{name.month}/{name.number}.f32" }
 
 // A tile whose every block has been verified. It borrows the lock, so it can't outlast it.
 pub type CachedTile { pub readonly number: Size, file: io.File, lock: read io.Lock }
@@ -165,9 +175,13 @@ fn Cache.gather(self, name: TileName, expected: Blocks, file: io.File) -> List<B
   for folder in @other_folders {
     if not verified.has(false) { break }
 
-    // A stray file, such as .DS_Store, may be listed among the folders.
-    other = io.open(tile_path(folder, name)) catch io.Error { reason: :missing | :not_folder, .. } {
-      continue
+    // A stray file such as .DS_Store, or a stray link, may be listed among the folders. A loop of
+    // links is :invalid.
+    path = tile_path(folder, name)
+    if @top.find_exit(path) is not none { continue }
+    other = io.open(@top.inside(path)) catch e {
+      if e.reason is :missing | :not_folder | :invalid { continue }
+      fail e
     }
 
     copy_blocks(other, file, expected, edit verified)
@@ -280,8 +294,8 @@ pub fn Cache.fetch(self, edit source: Archive, name: TileName, expected: Blocks)
   }
 
   // No other archive's tile is changed.
-  claim before io.open_to_write(path, _, _) { path == tile_path(@own_folder, name) }
-  claim before io.remove(path, _) { path == tile_path(@own_folder, name) }
+  claim before io.open_to_write(path, _, _) { path == @top.inside(tile_path(@own_folder, name)) }
+  claim before io.remove(path, _) { path == @top.inside(tile_path(@own_folder, name)) }
   claim before write_block(written, _, _, _) {
     any io.open_to_write returned opened { written.name == opened.name }
   }
@@ -290,8 +304,10 @@ pub fn Cache.fetch(self, edit source: Archive, name: TileName, expected: Blocks)
   claim never uses io.File.write_at except [write_block]
   claim before io.File.resize(_, size) { size == expected.size }
 
-  io.make_folders("{@own_folder}/{name.month}")
-  path = tile_path(@own_folder, name)
+  own_tile = tile_path(@own_folder, name)
+  refuse_exit(@top, own_tile)
+  io.make_folders(@top.inside("{@own_folder}/{name.month}"))
+  path = @top.inside(own_tile)
   file = io.open_to_write(path)
   if file.size() > expected.size { file.resize(expected.size) }
 

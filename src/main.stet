@@ -10,6 +10,7 @@ import time { YearMonth }
 import web
 import ./archive { Archive }
 import ./baselines { Baseline }
+import ./cache { LinkedOut }
 import ./origins { Address, canonical_host }
 import ./pace { Limit, Period, Requests }
 import ./periods { Unit }
@@ -136,6 +137,10 @@ fn main() -> u8 {
       DamagedHistory(e) => report_error(
         3,
         "{e.file} is damaged ({e.reason}). Wait out the archive's limit, and then remove it",
+      )
+      LinkedOut(e) => report_error(
+        3,
+        "{e.link} is a link that leads out of the cache. Only the whole cache can be linked to another disk",
       )
       io.Error(e) => report_error(3, e.unquoted())
     }
