@@ -180,9 +180,9 @@ Proved, for any size of grid, limit or delay:
   leads, are only tested.
 - **Downloads.** A requested range lies within its tile and overlaps no verified block. Only blocks with
   the right SHA-256 are written, each in its own place. A tile is only used once every block was found
-  on disk or written. A request for a tile ends as a failure to be tried again only if it brought nothing
-  new or a wrong block, and otherwise ends well only if it got further. Writing the Range header, counting
-  the failures up to eight, and that a download gets to its end, are only tested.
+  on disk or written. A request for a tile is tried again as a failure only if the download got no further
+  or a block was wrong, and it's a success only if neither is so. Writing the Range header, that every new
+  byte is taken, counting the failures up to eight, and that a download gets to its end, are only tested.
 - **The limit.** A request is sent only when there's room for it in the period before. Every request is
   counted, including each one that a redirect leads to, and the HTTP library is told not to retry or
   redirect by itself. A request is saved in the history before it's sent, and stays there for the longest
