@@ -4,7 +4,8 @@
 None.
 
 ## Rules that must always hold
-1. I never download again what was verified in my cache, whichever archives I use in between.
+1. I never download again what was verified in my cache, whichever archives I use in between. That doesn't
+   cover a block that its own archive has since revised, as when `/latest` moves on to a new release.
 2. A tile is byte for byte what a fresh download gives, however often it was resumed or its connection
    broke, and an archive's means come only from bytes that match that archive's own checksums.
 3. A missing cell adds to neither the weighted sum nor the total weight, and isn't counted.
@@ -40,6 +41,8 @@ None.
   its tiles are on disk.
 - A run that lacks a block stops if another archive's copy of that tile is there but can't be read,
   rather than download what it may already have.
+- If this archive's own tile is a link to something absent within the cache, the tile is written there. If the
+  folder for that is absent too, the run names the link and exits with 3.
 - A link that stays in the cache is followed. One that goes above the cache leads out, even if it comes back. So
   does an absolute one, unless it begins with the cache's real path, or with the cache as given, from `$PWD`.
 - If `--cache` names a link inside ./tiles that leads out of it, or HOST.json is a link out of the state folder,
@@ -68,7 +71,8 @@ None.
 - A redirect may spell the host in any of the ways above, and give or leave out the default port. The request
   goes to the host as `--archive` spells it, without any user name, password or fragment from the Location.
 - A redirect has only the query that its own Location gives, even if that gives no path.
-- A redirect to a path that hides a `.` or `..` part, such as `/a/..;/b` or `/a%2F..%2Fb`, exits with 1 and
-  names the file, since the HTTP library won't send it.
+- A redirect exits with 1 and names the file if the HTTP library won't send it. That's so if its path has
+  `%00`, if its path hides a `.` or `..` part, as `/a/..;/b` and `/a%2F..%2Fb` do, or if its path begins with
+  `//` and the host of `--archive` ends with a dot.
 - A Location that's empty, or two that differ, can't be read. One that can't be read is never printed.
 - A damaged history of requests stops the run, rather than being taken for an empty one.

@@ -97,6 +97,8 @@ which is `$XDG_STATE_HOME/tilefetch` or `~/.local/state/tilefetch`.
 - A retry delay is obeyed however long it is, by later runs too, though one of over 31 years is read as
   31 years. If it can't be saved, the run says so and waits it out before it fails. A later run can't know
   of it if that one is killed.
+- A run that's waiting out a delay holds up other runs for that variable and cache, even at a mirror.
+- A Retry-After date that isn't in one of HTTP's forms, such as one that ends in `UTC`, can't be read.
 - A delay that the program never got to read isn't obeyed. That happens if a run is killed while the reply
   is arriving, if the reply's headers are cut off, far too large or have a malformed length, or if a
   redirect's body breaks off. A reply that's known to be a 429 still gets a whole period.
@@ -118,8 +120,10 @@ cache costs no download, but its tiles take disk space twice. Any of these folde
 between runs.
 
 **Only the whole cache can be linked to another disk.** If the variable's folder, or this archive's own
-folder, month or tile, is a link that leads out of the cache, the run names the link and exits with 3. Any
-other link that leads out of the cache, or nowhere, is passed over as holding no tiles.
+folder, month or tile, is a link that leads out of the cache, the run names the link and exits with 3. It
+does the same if the variable's folder, or this archive's own folder or month, is a link to something absent
+within the cache. A link in any other archive's folder, or a stray one, is passed over as holding no tiles if
+it leads out of the cache or nowhere.
 
 When an archive revises a tile, only the changed blocks are fetched, and they replace its old ones.
 
