@@ -54,8 +54,8 @@ months, and the same count needn't mean the same cells.
 `--by` is `month`, which is the default, `season` or `year`.
 - The seasons are DJF, MAM, JJA and SON. A winter belongs to the year of its January, so `2021-DJF` is
   2020-12 to 2021-02.
-- Only periods that lie wholly within `--from` and `--to` get rows, and there has to be one. Standard error
-  names the months that are left over.
+- Only periods that lie wholly within `--from` and `--to` get rows, and if there's none the run exits with 2.
+  Standard error names the months that are left over.
 - A period's mean is the average of its monthly means, each weighted by its days. `cells` is the fewest
   that any of its months used. If any of them has no mean, the period has none.
 
@@ -93,15 +93,17 @@ which is `$XDG_STATE_HOME/tilefetch` or `~/.local/state/tilefetch`.
   archive's alias, its IP address, a second computer, or a relative `XDG_STATE_HOME` in another working
   folder each get the whole limit again.
 - Requests are remembered for the longest `--per` that any run has given for that host. A longer one than
-  ever before can't count older requests, so its first period may go over the limit.
+  ever before can't count older requests, so its first window may go over the limit.
 - A retry delay is obeyed however long it is, by later runs too, though one of over 31 years is read as
   31 years. If it can't be saved, the run says so and waits it out before it fails. A later run can't know
   of it if that one is killed.
 - A run that's waiting out a delay holds up other runs for that variable and cache, even at a mirror.
-- A Retry-After date that isn't in one of HTTP's forms, such as one that ends in `UTC`, can't be read.
+- A Retry-After date that isn't in one of HTTP's forms, such as one that ends in `UTC`, can't be read. A reply
+  that names no delay that can be read gets a wait of a whole `--per` if it's a 429, or if it has a Retry-After
+  and its status is 400 or above. Any other holds nothing back.
 - A delay that the program never got to read isn't obeyed. That happens if a run is killed while the reply
   is arriving, if the reply's headers are cut off, far too large or have a malformed length, or if a
-  redirect's body breaks off. A reply that's known to be a 429 still gets a whole period.
+  redirect's body breaks off. A reply that's known to be a 429 still gets a whole `--per`.
 
 **To clear a mistaken delay,** stop any run that's waiting, and in HOST.json change the date after
 `"paused_until":` to `null`, with no quotes. Don't remove the file, or the recent requests are forgotten too.
