@@ -22,14 +22,12 @@ data Layout {
   longitudes: List<F64> = [0.0, 90.0, 180.0, 270.0],
   tile_rows: Int = 3,
   tile_columns: Int = 3,
-  divisor: F32 = 1.0,         // 10 if the grids are in tenths
-  floats: List<F32>? = none,  // if it's set, the grids hold positions in this list
 }
 
-const fill = -9999
+const fill: F32 = -9999.0
 const block_size = 10  // A cell can straddle two blocks.
 
-type Grid = List<Int>
+type Grid = List<F32>
 
 const january: Grid = [1, 2, 3, 4, 10, 20, fill, 40, 100, 200, fill, 400, 7, 7, 7, 7, 8, 8, 8, 8]
 
@@ -38,15 +36,10 @@ fn Layout.number_at(self, at: Int) -> Int {
   row / @tile_rows * @longitudes.size.ceil_div(@tile_columns) + column / @tile_columns
 }
 
-fn Layout.cell(self, value: Int) -> F32 {
-  if @floats is some(floats) { return floats[value] }
-  if value == fill { F32(fill) } else { F32(value) / @divisor }
-}
-
 fn tile_of(grid: Grid, number: Int, layout: Layout = Layout {}) -> List<u8> {
   var cells = List<F32>()
   for at, value in grid {
-    if layout.number_at(at) == number { cells.push(layout.cell(value)) }
+    if layout.number_at(at) == number { cells.push(value) }
   }
 
   encode_cells(cells)
@@ -270,6 +263,8 @@ type Value = Int where -300 <= it <= 300
 type Parallel = Int where -3 <= it <= 3
 type Meridian = Int where -4 <= it <= 8
 
+fn cell_of(value: Value?) -> F32 { value.map(number => F32(number)) else fill }
+
 data Area { south: Int, north: Int, west: Int, east: Int }
 
 // Works out a row of the table from the whole grid, knowing nothing of tiles.
@@ -333,7 +328,7 @@ test "it matches a simple model" (
   sides: (TileSide, TileSide),
 ) {
   Peers.layout = Layout { tile_rows: sides.0, tile_columns: sides.1 }
-  Peers.grids = [cells.map(cell => Int(cell else fill))]
+  Peers.grids = [cells.map(cell => cell_of(cell))]
   expect_plain_means(([first] + others.filter_map(edges => edges)).map(edges => Area {
     south: min(edges.0, edges.1) * 30,
     north: max(edges.0, edges.1) * 30,
@@ -351,7 +346,7 @@ test "each of many regions gets its own tile, and each of many months its own gr
   }
 
   Peers.grids = List.filled_by(months, month => List.filled_by(6 * longitudes.size, at => {
-    if (at + month) % 7 == 0 { fill } else { (at * 31 + month * 17) % 300 }
+    if (at + month) % 7 == 0 { fill } else { F32((at * 31 + month * 17) % 300) }
   }))
 
   expect_plain_means(longitudes.flat_map(longitude => [
@@ -532,8 +527,7 @@ const lowest = -highest
 
 // Returns the mean and the count that are printed for these cells.
 fn figures_with_fill(fill_value: Str, cells: [F32]) -> Text {
-  stock_archive([("2020-01", List.filled_by(cells.size, at => at))])
-  Peers.layout.floats = copy cells
+  stock_archive([("2020-01", copy cells)])
   Peers.fill_value = fill_value
 
   var table = ""
@@ -570,15 +564,14 @@ test "the lowest or highest float is missing, with however many digits the index
 
 fn stock_julys() {
   stock_archive([
-    ("1991-07", [100, 100, 10, 1]),
-    ("1992-07", [110, fill, 20, 1]),
-    ("1993-07", [fill, fill, 30, 1]),
-    ("1994-07", [120, 120, 40, 1]),
-    ("1995-07", [150, 150, 50, 1]),
-    ("2024-07", [135, 135, fill, 1]),
-    ("2024-08", [0, 0, 0, 1]),
+    ("1991-07", [10, 10, 1, 0.1]),
+    ("1992-07", [11, fill, 2, 0.1]),
+    ("1993-07", [fill, fill, 3, 0.1]),
+    ("1994-07", [12, 12, 4, 0.1]),
+    ("1995-07", [15, 15, 5, 0.1]),
+    ("2024-07", [13.5, 13.5, fill, 0.1]),
+    ("2024-08", [0, 0, 0, 0.1]),
   ])
-  Peers.layout.divisor = 10.0
 }
 
 const four_regions: Str =
@@ -686,7 +679,7 @@ fn plain_average(months: [Int], width: Size) -> (F64?, Int) {
       30,
       31,
     ][index % 12]
-    total += F64(length * values.sum()) / F64(values.size)
+    total += F64(length) * values.sum(value => F64(value)) / F64(values.size)
     days += length
     fewest = min(fewest, values.size)
   }
@@ -728,8 +721,10 @@ test "periods and baselines match a plain model, and only their months are fetch
   seed: u8,
 ) {
   set_time_limit(120s)
-  var grids: List<Grid> =
-    List.filled_by(model_months, index => [(index * index + seed) % 41 - 20, index * seed % 7])
+  var grids: List<Grid> = List.filled_by(model_months, index => [
+    F32((index * index + seed) % 41 - 20),
+    F32(index * seed % 7),
+  ])
   for (index, gap) in gaps {
     grids[index][0] = fill
     if gap is :both_cells { grids[index][1] = fill }
@@ -789,7 +784,7 @@ test "periods and baselines match a plain model, and only their months are fetch
 // ## Several archives in one cache
 
 // Each cell has its own value, and no block is the same for two values of `base`.
-fn numbered_grid(base: Int) -> Grid { List.filled_by(20, at => base * 100 + at + 1) }
+fn numbered_grid(base: Int) -> Grid { List.filled_by(20, at => F32(base * 100 + at + 1)) }
 
 // Leaves a month's tiles where the program kept them before each archive had a folder.
 fn write_old_tiles(grid: Grid, month: Int = 0) {
@@ -867,7 +862,9 @@ type Version = Int where 0 <= it <= 2
 type Edition = [Version; 3]
 type AddressNumber = Int where 0 <= it <= 5
 
-fn grid_of(edition: Edition) -> Grid { List.filled_by(20, at => edition[at / 7] * 100 + at + 1) }
+fn grid_of(edition: Edition) -> Grid {
+  List.filled_by(20, at => F32(edition[at / 7] * 100 + at + 1))
+}
 
 // The tile and the offset of each block that these requests asked for.
 fn blocks_asked(requests: [Text]) -> List<(Int, Int)> {
@@ -1078,7 +1075,7 @@ test "any chain of redirects gives the new address's own table, or ends with non
   most: Redirects,
   cells: [Value?; 2],
 ) {
-  stock_archive([("2020-01", cells.map(cell => Int(cell else fill)))])
+  stock_archive([("2020-01", cells.map(cell => cell_of(cell)))])
   file = if is_for_tile { tile_file } else { index_file }
   hops = lay_chain(file, chain)
   with_archive(() => {
