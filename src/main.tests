@@ -57,7 +57,7 @@ shared type FakeArchive {
   grids: List<Grid> = [january, january.map(value => if value == fill { 0 } else { value * 2 })],
   months: List<Text>? = none,
   others: Map<Text, List<Grid>> = Map(),
-  limit: Int = 3,  // requests a minute, as `command` says
+  limit: Int = 3,  // requests a minute, as a `Command` says by default
   requests: List<Text> = [],
   times: List<Duration> = [],
   next_delay: Duration? = none,  // if it's set, the next request is throttled for this long
@@ -145,9 +145,51 @@ fn with_archive(scene: fn()) {
   scenarios.run(main, autostart: false, settings: ["XDG_STATE_HOME=/state"], scene)
 }
 
-fn command(rest: Str) -> Text {
-  "--archive {peer_address("archive")} --limit 3 --per 1m --variable t2m --from 2020-01 {rest}"
+// An address of the fake archive. `host` is how it spells this machine.
+fn archive_at(path: Str = "", host: Str = "127.0.0.1") -> Text {
+  "http://{host}:{peer_address("archive").cut_last(':').1 else panic("a peer has a port")}{path}"
 }
+
+// A command line. The options are text, so that a test can get them wrong.
+data Command {
+  archive: Text? = none,  // the fake archive, if it's none
+  limit: Text = "3",
+  per: Text = "1m",
+  variable: Text = "t2m",
+  from: Text = "2020-01",
+  to: Text = "2020-01",
+  regions: List<Text> = ["a=0,0,0,0"],
+  unit: Text? = none,
+  baseline: Text? = none,
+  cache: Text? = none,
+  redirects: Text? = none,
+  environment: Text = "",  // NAME=value words
+}
+
+fn option(name: Str, value: Str?) -> Text { value.map(text => " {name} {text}") else "" }
+
+fn Command.line(self) -> Text {
+  "{@environment} --archive {@archive else archive_at()} --limit {@limit} --per {@per}"
+    + " --variable {@variable} --from {@from} --to {@to}"
+    + @regions.map(region => option("--region", region)).join("")
+    + option("--by", @unit)
+    + option("--baseline", @baseline)
+    + option("--cache", @cache)
+    + option("--redirects", @redirects)
+}
+
+fn Command.run(self) -> CommandResult { run_command(@line()) }
+
+// This needs two tiles of the usual grid, and so the whole of a minute's requests.
+const north = Command { regions: ["north=0,60,-90,0"] }
+const north_table: Str = "region,month,mean,cells\nnorth,2020-01,175,4\n"
+
+// This has room for all the months of an archive from `stock_archive`.
+const long_run = Command { limit: "1000" }
+
+// This is for the archive from `stock_two_cells`.
+const two_cells = Command { limit: "1000", per: "1s", regions: ["a=0,0,0,1"] }
+const two_cells_table: Str = "region,month,mean,cells\na,2020-01,2,2\n"
 
 // Where the fake archive's tiles are kept, as README.md describes it.
 fn archive_folder(cache: Str, path: Str = "") -> Text {
@@ -164,8 +206,11 @@ fn kept_tile(cache: Str, number: Int) -> List<u8>? {
 
 test "it prints a row for each region and month" {
   with_archive(() => {
-    regions = "--region west=0,60,-90,0 --region gap=0,60,180,180 --region pole=90,90,0,360"
-    run = run_command(command("--to 2020-02 {regions} --region between=10,20,10,20"))
+    run = Command {
+      to: "2020-02",
+      regions: ["west=0,60,-90,0", "gap=0,60,180,180", "pole=90,90,0,360", "between=10,20,10,20"],
+    }.run()
+
     expect run.exit_code == 0
     expect run.stdout == """
       region,month,mean,cells
@@ -184,12 +229,12 @@ test "it prints a row for each region and month" {
 
 test "only the tiles that are needed are fetched, and only once" {
   with_archive(() => {
-    arguments = command("--to 2020-01 --region a=-60,0,270,270 --region b=0,0,270,280 --cache kept")
-    first = run_command(arguments)
+    command = Command { regions: ["a=-60,0,270,270", "b=0,0,270,280"], cache: "kept" }
+    first = command.run()
 
     // The first run has used up the minute's requests.
     waiting = "tilefetch: waiting 61s until the archive allows another request\n"
-    expect run_command(arguments) == CommandResult { stdout: first.stdout, stderr: waiting }
+    expect command.run() == CommandResult { stdout: first.stdout, stderr: waiting }
     expect Peers.requests == [
       "t2m/index.json",
       "t2m/2020-01/1.f32 bytes=0-11",
@@ -202,10 +247,10 @@ test "only the tiles that are needed are fetched, and only once" {
 
 test "when the archive revises a tile, the block that changed is fetched again" {
   with_archive(() => {
-    arguments = command("--to 2020-01 --region a=60,60,0,0")
-    expect run_command(arguments).stdout.ends_with("a,2020-01,10,1\n")
+    command = Command { regions: ["a=60,60,0,0"] }
+    expect command.run().stdout.ends_with("a,2020-01,10,1\n")
     Peers.grids[0][4] = 11
-    expect run_command(arguments).stdout.ends_with("a,2020-01,11,1\n")
+    expect command.run().stdout.ends_with("a,2020-01,11,1\n")
     expect Peers.requests.last() == "t2m/2020-01/0.f32 bytes=10-19"
   })
 }
@@ -226,8 +271,8 @@ test "a region keeps its edge cells if the grid's coordinates were once 32-bit f
 
   Peers.grids = [List.filled(34 * 116, 1)]
   with_archive(() => {
-    regions = "--region alps=45.1,47.9,5.1,16.2 --region point=48.2,48.2,16.4,16.4"
-    expect run_command(command("--to 2020-01 {regions}")).stdout == """
+    command = Command { regions: ["alps=45.1,47.9,5.1,16.2", "point=48.2,48.2,16.4,16.4"] }
+    expect command.run().stdout == """
       region,month,mean,cells
       alps,2020-01,1,3248
       point,2020-01,1,1
@@ -244,10 +289,14 @@ test "a coordinate is rounded to six places, and then to a thousandth if that's 
 
   Peers.grids = [[1, 2, 3, 4, 5]]
   with_archive(() => {
-    regions = "--region a=45.1,45.1,0.28125,0.28125 --region b=45.1,45.1,1,9.999999"
-      + " --region c=45.1,45.1,16.4,16.4 --region d=45.1,45.1,20.4,20.4"
-      + " --region e=45.1,45.1,-0.1,-0.1"
-    expect run_command(command("--to 2020-01 {regions}")).stdout == """
+    regions: List<Text> = [
+      "a=45.1,45.1,0.28125,0.28125",
+      "b=45.1,45.1,1,9.999999",
+      "c=45.1,45.1,16.4,16.4",
+      "d=45.1,45.1,20.4,20.4",
+      "e=45.1,45.1,-0.1,-0.1",
+    ]
+    expect Command { regions }.run().stdout == """
       region,month,mean,cells
       a,2020-01,1,1
       b,2020-01,,0
@@ -296,13 +345,13 @@ fn expect_plain_mean(row: [Str], layout: Layout, grid: Grid, area: Area) {
 // Asks about every month that the archive has, and compares each row with the model's.
 fn expect_plain_means(areas: [Area]) {
   (layout, grids) = (Peers.layout, Peers.grids)
-  var options = "--to {month_name(grids.size - 1)}"
+  var command = Command { to: month_name(grids.size - 1), regions: [] }
   for at, area in areas {
-    options.add(" --region r{at}={area.south},{area.north},{area.west},{area.east}")
+    command.regions.push("r{at}={area.south},{area.north},{area.west},{area.east}")
   }
 
   with_archive(() => {
-    run = run_command(command(options))
+    run = command.run()
     lines = run.stdout.lines()
     expect lines.size == 1 + areas.size * grids.size
     for number, line in lines[1..] {
@@ -313,8 +362,7 @@ fn expect_plain_means(areas: [Area]) {
 
     // A second run finds every tile on disk, and only reads the index.
     requests = Peers.requests.size
-    expect run_command(command(options)).stdout == run.stdout
-      and Peers.requests.size == requests + 1
+    expect command.run().stdout == run.stdout and Peers.requests.size == requests + 1
   })
 }
 
@@ -358,12 +406,12 @@ test "each of many regions gets its own tile, and each of many months its own gr
 
 test "a month or a variable that the archive lacks is reported before any tile is fetched" {
   with_archive(() => {
-    expect run_command(command("--to 2020-03 --region a=0,0,0,0")) == CommandResult {
+    expect Command { to: "2020-03" }.run() == CommandResult {
       exit_code: 1,
       stderr: "tilefetch: t2m/index.json: the archive has no data for 2020-03\n",
     }
 
-    run = run_command(command("--to 2020-01 --region a=0,0,0,0").replace("t2m", "snow"))
+    run = Command { variable: "snow" }.run()
     expect run.exit_code == 1
       and run.stderr.contains("snow/index.json")
       and run.stderr.contains("404")
@@ -372,64 +420,70 @@ test "a month or a variable that the archive lacks is reported before any tile i
 }
 
 test "a mistake on the command line sends nothing" {
-  (right, wrong, message) = each(
-    ("--to 2020-01", "--to 2019-12", "--from is after --to"),
-    ("--region a=0,0,0,0", "", "--region"),
-    ("a=0,0,0,0", "a=0,0,0,0 --region a=1,1,1,1", "the same name"),
-    ("a=0,0,0,0", "a=1,0,0,0", "NAME=SOUTH,NORTH,WEST,EAST"),
-    ("a=0,0,0,0", "alps=45.099998474,47.9,5.1,16.2", "--region"),
-    ("a=0,0,0,0", "arctic=80,90.00001,0,360", "--region"),
-    ("t2m", "..", "--variable"),
-    ("--to 2020-01", "--to 2020-04 --by season", "--by"),
-    ("2020-01 --to 2020-01", "2020-02 --to 2021-11 --by year", "--by"),
-    ("--to 2020-01", "--to 2020-12 --by week", "--by"),
-    ("2020-01 --to 2020-01", "2024-07 --to 2024-07 --baseline 2020-1991", "--baseline"),
-    ("--to 2020-01", "--to 2020-01 --baseline 2020", "--baseline"),
-    ("--limit 3", "--limit 0", "--limit"),
-    ("--per 1m", "--per 0s", "--per"),
-    ("--per 1m", "--per 1m --redirects {each("11", "all", "-1", "1.5")}", "--redirects"),
-    ("http:", "ftp:", "--archive"),
-    (" --limit", "/../../era5 --limit", "--archive"),
+  (command, message) = each(
+    (Command { to: "2019-12" }, "--from is after --to"),
+    (Command { regions: [] }, "--region"),
+    (Command { regions: ["a=0,0,0,0", "a=1,1,1,1"] }, "the same name"),
+    (Command { regions: ["a=1,0,0,0"] }, "NAME=SOUTH,NORTH,WEST,EAST"),
+    (Command { regions: ["alps=45.099998474,47.9,5.1,16.2"] }, "--region"),
+    (Command { regions: ["arctic=80,90.00001,0,360"] }, "--region"),
+    (Command { variable: ".." }, "--variable"),
+    (Command { to: "2020-04", unit: "season" }, "--by"),
+    (Command { from: "2020-02", to: "2021-11", unit: "year" }, "--by"),
+    (Command { to: "2020-12", unit: "week" }, "--by"),
+    (Command { from: "2024-07", to: "2024-07", baseline: "2020-1991" }, "--baseline"),
+    (Command { baseline: "2020" }, "--baseline"),
+    (Command { limit: "0" }, "--limit"),
+    (Command { per: "0s" }, "--per"),
+    (Command { redirects: each("11", "all", "-1", "1.5") }, "--redirects"),
+    (Command { archive: "ftp:{archive_at().trim_prefix("http:")}" }, "--archive"),
+    (Command { archive: archive_at("/../../era5") }, "--archive"),
   )
   with_archive(() => {
-    run = run_command(command("--to 2020-01 --region a=0,0,0,0").replace(right, wrong))
+    run = command.run()
     expect run.exit_code == 2 and run.stderr.contains(message) and Peers.requests.is_empty()
   })
 }
+
+const alps: Str = "alps=45.1,47.9,5.1,16.2"
 
 test "a file that's in the way of the variable's folder or the archive's is named" {
   file = each("tiles/t2m", "tiles/t2m/127.0.0.1_9_eda671af302bb083")
   with_archive(() => {
     write_file(file, "not a folder\n")
     if file != "tiles/t2m" { write_file("tiles/t2m/README", "my tiles\n") }
-    arguments = command("--to 2020-01 --region alps=45.1,47.9,5.1,16.2")
-    run = run_command(arguments.replace(peer_address("archive"), "http://127.0.0.1:9"))
+    run = Command { archive: "http://127.0.0.1:9", regions: [alps] }.run()
     expect run.exit_code == 3 and run.stderr.contains(file) and run.stdout == ""
   })
 }
 
+fn many_regions() -> List<Text> {
+  List.filled_by(72, at => "r0_{at * 5}=0,4.75,{at * 5},{at * 5 + 4}.75")
+}
+
 test "many regions are checked, and then the cache, before anything is sent" {
-  (option, exit_code, message) =
-    each(("--cache notes.txt", 3, "notes.txt"), ("--region r0_0=5,9.75,0,4.75", 2, "same name"))
-  regions = List.filled_by(72, at => "--region r0_{at * 5}=0,4.75,{at * 5},{at * 5 + 4}.75")
+  many = Command { archive: "https://localhost:9/latest", regions: many_regions() }
+  (command, exit_code, message) = each(
+    (Command { ..many, cache: "notes.txt" }, 3, "notes.txt"),
+    (Command { ..many, regions: many_regions() + ["r0_0=5,9.75,0,4.75"] }, 2, "same name"),
+  )
   with_archive(() => {
     write_file("notes.txt", "not a folder\n")
-    arguments = command("--to 2020-01 {regions.join(" ")} {option}")
-    run = run_command(arguments.replace(peer_address("archive"), "https://localhost:9/latest"))
+    run = command.run()
     expect run.exit_code == exit_code and run.stderr.contains(message) and run.stdout == ""
   })
 }
 
 test "a cache that can't be written is reported" {
-  (file, option) = each(
-    ("tiles", ""),
-    ("notes.txt", "--cache notes.txt"),
-    ("notes.txt", "--redirects 0 --cache notes.txt"),
-    ("notes.txt", "--redirects 10 --cache notes.txt"),
+  (file, command) = each(
+    ("tiles", Command {}),
+    ("notes.txt", Command { cache: "notes.txt" }),
+    ("notes.txt", Command { cache: "notes.txt", redirects: "0" }),
+    ("notes.txt", Command { cache: "notes.txt", redirects: "10" }),
   )
   with_archive(() => {
     write_file(file, "not a folder\n")
-    run = run_command(command("--to 2020-01 --region a=0,0,0,0 {option}"))
+    run = command.run()
     expect run.exit_code == 3 and run.stderr.contains(file) and run.stdout == ""
   })
 }
@@ -448,10 +502,6 @@ fn stock_archive(months: [(Text, Grid)]) {
 
   Peers.months = months.map(month => month.0)
   Peers.grids = months.map(month => month.1)
-}
-
-fn ask(options: Str) -> CommandResult {
-  run_command("--archive {peer_address("archive")} --limit 1000 --per 1m --variable t2m {options}")
 }
 
 // The month of each tile that has been requested.
@@ -484,7 +534,7 @@ test "each whole season gets a row, and the months left over are named" {
   run_as_written()  // Shorter tests try this command with damaged input.
   stock_two_winters()
   with_archive(() => {
-    run = ask("--region a=0,0,0,0 --from 2019-11 --to 2021-03 --by season")
+    run = Command { ..long_run, from: "2019-11", to: "2021-03", unit: "season" }.run()
     expect run.exit_code == 0
     expect run.stdout == """
       region,season,mean,cells
@@ -504,7 +554,7 @@ test "a year needs only its own twelve months" {
   run_as_written()  // Shorter tests try this command with damaged input.
   stock_two_winters()
   with_archive(() => {
-    run = ask("--region a=0,0,0,0 --from 2019-11 --to 2021-03 --by year")
+    run = Command { ..long_run, from: "2019-11", to: "2021-03", unit: "year" }.run()
     expect run.stdout == "region,year,mean,cells\na,2020,7.2103825,1\n"
     expect run.stderr.contains("whole year: 2019-11, 2019-12, 2021-01, 2021-02, 2021-03\n")
     expect months_requested() == List.filled_by(12, month_name)
@@ -514,7 +564,8 @@ test "a year needs only its own twelve months" {
 test "a season has its months' fewest cells, and no mean if one of them has none" {
   stock_archive([("2020-03", [1, 3]), ("2020-04", [2, fill]), ("2020-05", [4, 6])])
   with_archive(() => {
-    run = ask("--region a=0,0,0,1 --region b=0,0,1,1 --from 2020-03 --to 2020-05 --by season")
+    spring = Command { ..long_run, from: "2020-03", to: "2020-05", unit: "season" }
+    run = Command { ..spring, regions: ["a=0,0,0,1", "b=0,0,1,1"] }.run()
     expect run.stdout == "region,season,mean,cells\na,2020-MAM,3.0108695,1\nb,2020-MAM,,0\n"
     expect not run.stderr.contains("left over")
   })
@@ -532,7 +583,7 @@ fn figures_with_fill(fill_value: Str, cells: [F32]) -> Text {
 
   var table = ""
   with_archive(() => {
-    table = ask("--from 2020-01 --to 2020-01 --region a=0,0,0,360").stdout
+    table = Command { ..long_run, regions: ["a=0,0,0,360"] }.run().stdout
   })
 
   table.trim_prefix("region,month,mean,cells\na,2020-01,").trim()
@@ -574,14 +625,17 @@ fn stock_julys() {
   ])
 }
 
-const four_regions: Str =
-  "--region a=0,0,0,0 --region b=0,0,1,1 --region c=0,0,2,2 --region d=0,0,3,3"
+const four_regions = Command {
+  ..long_run,
+  regions: ["a=0,0,0,0", "b=0,0,1,1", "c=0,0,2,2", "d=0,0,3,3"],
+}
 
 test "a July is compared with the baseline's Julys that have a mean" {
   run_as_written()  // Shorter tests try this command with damaged input.
   stock_julys()
   with_archive(() => {
-    expect ask("{four_regions} --from 2024-07 --to 2024-07 --baseline 1991-1995").stdout == """
+    july = Command { ..four_regions, from: "2024-07", to: "2024-07", baseline: "1991-1995" }
+    expect july.run().stdout == """
       region,month,mean,cells,baseline,years,anomaly
       a,2024-07,13.5,1,12,4,1.5
       b,2024-07,13.5,1,,3,
@@ -594,17 +648,17 @@ test "a July is compared with the baseline's Julys that have a mean" {
 }
 
 test "the earliest needed month that the archive lacks is named before any tile is fetched" {
-  (options, absent) = each(
-    ("--from 2024-07 --to 2024-08 --baseline 1991-1995", "1991-08"),
-    ("--from 2024-06 --to 2024-07 --baseline 1991-1995", "1991-06"),
-    ("--from 1990-07 --to 1990-07 --baseline 1991-1996", "1990-07"),
-    ("--from 2024-07 --to 2024-07 --baseline 0000-9999", "0000-07"),
-    ("--from 2023-12 --to 2024-02 --by season --baseline 0001-0001", "0000-12"),
-    ("--from 2023-09 --to 2024-02 --by season --baseline 0000-1991", "-0001-12"),
+  (from, to, unit, baseline, absent) = each(
+    ("2024-07", "2024-08", "month", "1991-1995", "1991-08"),
+    ("2024-06", "2024-07", "month", "1991-1995", "1991-06"),
+    ("1990-07", "1990-07", "month", "1991-1996", "1990-07"),
+    ("2024-07", "2024-07", "month", "0000-9999", "0000-07"),
+    ("2023-12", "2024-02", "season", "0001-0001", "0000-12"),
+    ("2023-09", "2024-02", "season", "0000-1991", "-0001-12"),
   )
   stock_julys()
   with_archive(() => {
-    expect ask("{four_regions} {options}") == CommandResult {
+    expect Command { ..four_regions, from, to, unit, baseline }.run() == CommandResult {
       exit_code: 1,
       stderr: "tilefetch: t2m/index.json: the archive has no data for {absent}\n",
     }
@@ -617,9 +671,9 @@ test "a baseline's winters begin in the December before, and are fetched once" {
   run_as_written()  // Shorter tests try this command with damaged input.
   stock_two_winters()
   with_archive(() => {
-    winter = "--region a=0,0,0,0 --from 2020-12 --to 2021-02 --by season"
+    winter = Command { ..long_run, from: "2020-12", to: "2021-02", unit: "season" }
     for requests in [7, 8] {
-      expect ask("{winter} --baseline 2020-2021").stdout
+      expect Command { ..winter, baseline: "2020-2021" }.run().stdout
         == "region,season,mean,cells,baseline,years,anomaly\na,2021-DJF,28,1,28.5,2,-0.5\n"
       expect Peers.requests.size == requests
     }
@@ -627,7 +681,7 @@ test "a baseline's winters begin in the December before, and are fetched once" {
     expect months_requested() == ["2019-12", "2020-01", "2020-02", "2020-12", "2021-01", "2021-02"]
     expect Peers.requests.last() == "t2m/index.json"
 
-    run = ask("{winter} --baseline 2019-2021")
+    run = Command { ..winter, baseline: "2019-2021" }.run()
     expect run.exit_code == 1 and run.stderr.contains("2018-12")
   })
 }
@@ -635,8 +689,8 @@ test "a baseline's winters begin in the December before, and are fetched once" {
 test "a cache that can't be written is reported before a baseline is looked for" {
   with_archive(() => {
     write_file("notes.txt", "not a folder\n")
-    winter = "--region alps=45.1,47.9,5.1,16.2 --from 2019-12 --to 2020-02 --by season"
-    run = ask("{winter} --baseline 2025-2025 --cache notes.txt")
+    winter = Command { ..long_run, regions: [alps], from: "2019-12", to: "2020-02", unit: "season" }
+    run = Command { ..winter, baseline: "2025-2025", cache: "notes.txt" }.run()
     expect run.exit_code == 3 and run.stderr.contains("notes.txt") and run.stdout == ""
   })
 }
@@ -745,17 +799,24 @@ test "periods and baselines match a plain model, and only their months are fetch
     .map(months => copy months)
     .filter(months => months.size == size)
 
-  var options = "--from {month_name(from)} --to {month_name(to)} --by {unit.name}"
+  var command = Command {
+    ..long_run,
+    from: month_name(from),
+    to: month_name(to),
+    unit: unit.name,
+    regions: [],
+  }
+
   var table = "region,{unit.name},mean,cells", baseline = List<Int>()
   if years is some((one, other)) {
     baseline = List.filled_by((one - other).abs() + 1, at => min(one, other) + at)
-    options.add(" --baseline {min(one, other)}-{max(one, other)}")
+    command.baseline = "{min(one, other)}-{max(one, other)}"
     table.add(",baseline,years,anomaly")
   }
 
   var needed = List<Int>()
   for (region, width) in [("narrow", 1), ("wide", 2)] {
-    options.add(" --region {region}=0,0,0,{width - 1}")
+    command.regions.push("{region}=0,0,0,{width - 1}")
     for months in whole {
       (label, (mean, cells)) = (label_of(unit, months[0]), plain_average(months, width))
       compared = baseline.map(year => months_of(unit, "{year}{label[4..]}"))
@@ -766,7 +827,7 @@ test "periods and baselines match a plain model, and only their months are fetch
   }
 
   with_archive(() => {
-    run = ask(options)
+    run = command.run()
     if whole.is_empty() {
       expect run.exit_code == 2 and run.stderr.contains("--by") and Peers.requests.is_empty()
     } else {
@@ -796,9 +857,13 @@ fn write_old_tiles(grid: Grid, month: Int = 0) {
 // Expects a run to print this archive's own means, and returns its requests for tiles.
 fn tile_requests(address: Str) -> List<Text> {
   grids = Peers.others.get(address) else panic("that's no archive")
-  (earlier, limit) = (Peers.requests.size, "--limit {Peers.limit} --per 1m")
-  months = "--from 2020-01 --to {month_name(grids.size - 1)}"
-  run = run_command("--archive {address} {limit} --variable t2m {months} --region all=-90,90,0,360")
+  earlier = Peers.requests.size
+  run = Command {
+    archive: address,
+    limit: "{Peers.limit}",
+    to: month_name(grids.size - 1),
+    regions: ["all=-90,90,0,360"],
+  }.run()
 
   lines = run.stdout.lines()
   expect lines.size == 1 + grids.size
@@ -813,7 +878,7 @@ fn tile_requests(address: Str) -> List<Text> {
 test "two archives and a mirror share a cache, and nothing is fetched twice" {
   run_as_written()  // Shorter tests try this command with damaged input.
   Peers.limit = 100
-  (a, b) = ("{peer_address("archive")}/a", "{peer_address("archive")}/b")
+  (a, b) = (archive_at("/a"), archive_at("/b"))
   mirror = "{peer_address("mirror")}/a"
   grids: List<Grid> = [numbered_grid(0), numbered_grid(-1)]
   Peers.others =
@@ -833,11 +898,10 @@ test "two archives and a mirror share a cache, and nothing is fetched twice" {
 }
 
 test "an archive has one folder however its address is spelled" {
-  address = "{peer_address("archive")}/a".replace("127.0.0.1", "localhost")
-  spelling = each("{address}/", address.replace("localhost", "LocalHost."))
+  spelling = each(archive_at("/a/", "localhost"), archive_at("/a", "LocalHost."))
   with_archive(() => {
-    for url in [address, spelling] {
-      expect run_command(north().replace(peer_address("archive"), url)).stdout == north_table
+    for address in [archive_at("/a", "localhost"), spelling] {
+      expect Command { ..north, archive: address }.run().stdout == north_table
     }
 
     expect main_host().run_function(() => io.list_names("tiles/t2m")).size == 1
@@ -846,14 +910,13 @@ test "an archive has one folder however its address is spelled" {
 
 // Each differs from the first in just one way.
 fn addresses() -> List<Text> {
-  first = "{peer_address("archive")}/a"
   [
-    first,
-    first.replace("127.0.0.1", "localhost"),
+    archive_at("/a"),
+    archive_at("/a", "localhost"),
     "{peer_address("mirror")}/a",
-    "{peer_address("archive")}/A",
-    "{first}/b",
-    "{first}?dataset=b",
+    archive_at("/A"),
+    archive_at("/a/b"),
+    archive_at("/a?dataset=b"),
   ]
 }
 
@@ -914,7 +977,6 @@ test "no run asks for a block that the cache was left with, whichever archives c
 
 const index_file: Str = "t2m/index.json"
 const tile_file: Str = "t2m/2020-01/0.f32"
-const two_cells_table: Str = "region,month,mean,cells\na,2020-01,2,2\n"
 
 fn stock_two_cells() {
   stock_archive([("2020-01", [1, 3])])
@@ -925,11 +987,7 @@ fn move_latest_to_v2(query: Str = "") {
   for file in [index_file, tile_file] { Peers.moves["/latest/{file}"] = (302, "/v2/{file}{query}") }
 }
 
-fn ask_latest(options: Str = "", query: Str = "") -> CommandResult {
-  address = "{peer_address("archive")}/latest{query}"
-  question = "--variable t2m --from 2020-01 --to 2020-01 --region a=0,0,0,1"
-  run_command("--archive {address} --limit 1000 --per 1s {question} {options}")
-}
+fn latest() -> Command { Command { ..two_cells, archive: archive_at("/latest") } }
 
 fn expect_failure(run: CommandResult, names: [Str]) {
   expect run.exit_code == 1 and run.stdout == ""
@@ -940,7 +998,7 @@ test "the index and a tile are followed, and the tile is resumed in the given ad
   stock_two_cells()
   move_latest_to_v2()
   with_archive(() => {
-    expect ask_latest().stdout == two_cells_table
+    expect latest().run().stdout == two_cells_table
     expect Peers.requests == [
       "latest/t2m/index.json",
       "v2/t2m/index.json",
@@ -952,7 +1010,7 @@ test "the index and a tile are followed, and the tile is resumed in the given ad
     expect main_host().run_function(() => io.list_names("tiles/t2m")).size == 1
     tile = read_file_bytes("{folder}/2020-01/0.f32") else panic("the tile is kept")
     write_file("{folder}/2020-01/0.f32", tile[..4])
-    expect ask_latest().stdout == two_cells_table
+    expect latest().run().stdout == two_cells_table
     expect Peers.requests[4..] == [
       "latest/t2m/index.json",
       "v2/t2m/index.json",
@@ -960,7 +1018,7 @@ test "the index and a tile are followed, and the tile is resumed in the given ad
       "v2/t2m/2020-01/0.f32 bytes=4-7",
     ]
 
-    expect_failure(ask_latest("--redirects 0"), [index_file, "--redirects"])
+    expect_failure(Command { ..latest(), redirects: "0" }.run(), [index_file, "--redirects"])
     expect Peers.requests.size == 9
   })
 }
@@ -968,23 +1026,23 @@ test "the index and a tile are followed, and the tile is resumed in the given ad
 test "a relative redirect and an absolute one are two in a row" {
   stock_two_cells()
   Peers.moves["/latest/{index_file}"] = (301, "../../old/{index_file}")
-  Peers.moves["/old/{index_file}"] = (308, "{peer_address("archive")}/v2/{index_file}")
+  Peers.moves["/old/{index_file}"] = (308, archive_at("/v2/{index_file}"))
   with_archive(() => {
-    expect_failure(ask_latest("--redirects 1"), [index_file, "--redirects"])
+    expect_failure(Command { ..latest(), redirects: "1" }.run(), [index_file, "--redirects"])
     expect Peers.requests == ["latest/t2m/index.json", "old/t2m/index.json"]
 
-    expect ask_latest("--redirects 2").stdout == two_cells_table
+    expect Command { ..latest(), redirects: "2" }.run().stdout == two_cells_table
     expect Peers.requests[4..] == ["v2/t2m/index.json", "latest/t2m/2020-01/0.f32 bytes=0-7"]
   })
 }
 
 test "a loop of redirects ends" {
-  (option, requests) = each(("", 6), ("--redirects 10", 11))
+  (command, requests) = each((latest(), 6), (Command { ..latest(), redirects: "10" }, 11))
   file = each(index_file, tile_file)
   stock_two_cells()
-  Peers.moves["/latest/{file}"] = (307, "{peer_address("archive")}/latest/{file}")
+  Peers.moves["/latest/{file}"] = (307, archive_at("/latest/{file}"))
   with_archive(() => {
-    expect_failure(ask_latest(option), [file, "--redirects"])
+    expect_failure(command.run(), [file, "--redirects"])
     expect Peers.requests.count(request => request.contains(file)) == requests
   })
 }
@@ -995,7 +1053,7 @@ test "a redirect to another server is named without its query, and that server h
   stock_two_cells()
   Peers.moves["/latest/{file}"] = (302, "{elsewhere}?key=hush")
   with_archive(() => {
-    run = ask_latest()
+    run = latest().run()
     expect_failure(run, [elsewhere])
     expect not run.stderr.contains("hush") and Peers.peers_heard.keys() == ["archive"]
   })
@@ -1005,18 +1063,17 @@ test "a redirect that can't be read names the file" {
   file = each(index_file, tile_file)
   stock_two_cells()
   Peers.moves["/latest/{file}"] = (302, "http://[")
-  with_archive(() => expect_failure(ask_latest(), ["{file}: a redirect has no Location"]))
+  with_archive(() => expect_failure(latest().run(), ["{file}: a redirect has no Location"]))
 }
 
 test "a redirect is followed however it and --archive spell the host" {
   spellings: [Str] = ["localhost", "LocalHost."]
   (given, pointed) = (each(spellings), each(spellings))
   stock_two_cells()
-  moved = "{peer_address("archive")}/v2/{index_file}".replace("127.0.0.1", "ann:pw@{pointed}")
-  Peers.moves["/{index_file}"] = (301, moved)
+  Peers.moves["/{index_file}"] = (301, archive_at("/v2/{index_file}", "ann:pw@{pointed}"))
   with_archive(() => {
-    arguments = command("--to 2020-01 --region a=0,0,0,1").replace("127.0.0.1", given)
-    expect run_command(arguments).stdout == two_cells_table
+    command = Command { archive: archive_at(host: given), regions: two_cells.regions }
+    expect command.run().stdout == two_cells_table
   })
 }
 
@@ -1025,7 +1082,8 @@ test "the query of --archive isn't sent to where a redirect points" {
   stock_two_cells()
   move_latest_to_v2(query)
   with_archive(() => {
-    expect ask_latest(query: "?key=mine").stdout == two_cells_table
+    command = Command { ..two_cells, archive: archive_at("/latest?key=mine") }
+    expect command.run().stdout == two_cells_table
     expect Peers.queries == ["?key=mine", query, "?key=mine", query]
   })
 }
@@ -1060,7 +1118,7 @@ fn lay_chain(file: Str, chain: Chain) -> Int {
     :served => return hops.size
     :looping => server
     :other_port => peer_address("other")
-    :other_host => server.replace("127.0.0.1", "localhost")
+    :other_host => archive_at(host: "localhost")
     :other_scheme => server.replace("http:", "https:")
     :unreadable => "http://["
   }
@@ -1079,8 +1137,7 @@ test "any chain of redirects gives the new address's own table, or ends with non
   file = if is_for_tile { tile_file } else { index_file }
   hops = lay_chain(file, chain)
   with_archive(() => {
-    question = "--limit 1000 --per 1s --variable t2m --from 2020-01 --to 2020-01 --region a=0,0,0,1"
-    run = run_command("--archive {peer_address("archive")}/0 {question} --redirects {most}")
+    run = Command { ..two_cells, archive: archive_at("/0"), redirects: "{most}" }.run()
 
     requests = 1 + if chain.ending is :looping { most } else { min(hops, most) }
     range = if is_for_tile { " bytes=0-7" } else { "" }
@@ -1089,7 +1146,7 @@ test "any chain of redirects gives the new address's own table, or ends with non
     expect Peers.peers_heard.keys() == ["archive"] and not run.stderr.contains("hush")
 
     if chain.ending is :served and hops <= most {
-      direct = run_command("--archive {peer_address("archive")}/{hops} {question} --cache direct")
+      direct = Command { ..two_cells, archive: archive_at("/{hops}"), cache: "direct" }.run()
       expect direct.exit_code == 0 and run.stdout == direct.stdout
     } else {
       expect_failure(run, [file])
@@ -1102,42 +1159,42 @@ test "any chain of redirects gives the new address's own table, or ends with non
 test "when /latest moves on to another release, the table is the new release's" {
   stock_two_cells()
   move_latest_to_v2()
-  Peers.others["{peer_address("archive")}/v3"] = [[1, 7]]
+  Peers.others[archive_at("/v3")] = [[1, 7]]
   with_archive(() => {
-    expect ask_latest().stdout == two_cells_table
+    expect latest().run().stdout == two_cells_table
 
     // While only the index has moved, the old release's cells aren't used with it.
     Peers.moves["/latest/{index_file}"] = (302, "/v3/{index_file}")
-    expect_failure(ask_latest(), [tile_file, "checksum"])
+    expect_failure(latest().run(), [tile_file, "checksum"])
 
     Peers.moves["/latest/{tile_file}"] = (302, "/v3/{tile_file}")
-    expect ask_latest().stdout == "region,month,mean,cells\na,2020-01,4,2\n"
+    expect latest().run().stdout == "region,month,mean,cells\na,2020-01,4,2\n"
     expect Peers.requests.last() == "v3/t2m/2020-01/0.f32 bytes=4-7"
   })
 }
 
 // Returns a command that's redirected for each file, and so needs more than a minute's requests.
-fn stock_moved_archive() -> Text {
+fn stock_moved_archive() -> Command {
   stock_two_cells()
   Peers.limit = 3
   for file in [index_file, tile_file] { Peers.moves["/{file}"] = (302, "/v2/{file}?key=hush") }
-  command("--to 2020-01 --region a=0,0,0,1")
+  Command { ..two_cells, limit: "3", per: "1m" }
 }
 
 test "whatever fails, redirects are paced like any other request, and their queries aren't shown" {
-  arguments = stock_moved_archive()
+  command = stock_moved_archive()
   with_archive(() => {
-    first = simulate(() => run_command(arguments))
+    first = simulate(() => command.run())
     expect first.stdout == two_cells_table or first.exit_code != 0 and first.stdout == ""
     expect not first.stderr.contains("hush")
-    expect run_command(arguments).stdout == two_cells_table
+    expect command.run().stdout == two_cells_table
   })
 }
 
 test "runs at the same time share the limit through their redirects" {
-  arguments = stock_moved_archive()
+  command = stock_moved_archive()
   with_archive(() => {
-    runs = tasks.map_index(3, _ => run_command(arguments))
+    runs = tasks.map_index(3, _ => command.run())
     expect runs.all(run => run.stdout == two_cells_table) and Peers.requests.size == 8
   })
 }
@@ -1149,11 +1206,6 @@ fn link(at: Str, target: Str) {
     io.make_folders(system.any_path(at.cut_last('/').0))
     file_details.make_symlink(system.any_path(target), system.any_path(at))
   })
-}
-
-fn ask_for_two_cells(peer: Str = "archive") -> CommandResult {
-  question = "--variable t2m --from 2020-01 --to 2020-01 --region a=0,0,0,1"
-  run_command("--archive {peer_address(peer)} --limit 1000 --per 1s {question}")
 }
 
 fn two_cells_downloaded() -> CommandResult {
@@ -1176,33 +1228,28 @@ test "a stray link out of the cache is passed over" {
   with_archive(() => {
     write_file("outside/README", "my tiles\n")
     link("tiles/t2m/README", each("../../outside/README", "../../outside", "/unmounted/disk"))
-    expect ask_for_two_cells() == two_cells_downloaded()
+    expect two_cells.run() == two_cells_downloaded()
   })
 }
 
 test "an archive's folder that's moved out and linked back stops that archive, and no other" {
   stock_two_cells()
   with_archive(() => {
-    expect ask_for_two_cells() == two_cells_downloaded()
+    expect two_cells.run() == two_cells_downloaded()
     folder = archive_folder("tiles")
     main_host().run_function(() => io.rename(system.any_path(folder), "moved"))
     link(folder, "/here/moved")
 
-    expect ask_for_two_cells() == refusal_of(folder)
-    expect ask_for_two_cells("mirror") == two_cells_downloaded()
+    expect two_cells.run() == refusal_of(folder)
+    expect Command { ..two_cells, archive: peer_address("mirror") }.run() == two_cells_downloaded()
     expect months_requested().size == 2
   })
 }
 
 // ## Interruptions
 
-// This needs two tiles, and so the whole of a minute's requests.
-fn north() -> Text { command("--to 2020-01 --region north=0,60,-90,0") }
-
-const north_table: Str = "region,month,mean,cells\nnorth,2020-01,175,4\n"
-
 fn expect_north_to_finish() {
-  expect run_command(north()).stdout == north_table
+  expect north.run().stdout == north_table
   for number in 0..2 {
     expect kept_tile("tiles", number) == tile_of(january, number)
   }
@@ -1210,13 +1257,13 @@ fn expect_north_to_finish() {
 
 test "whatever fails, the next run ends with the same tiles and means, within the limit" {
   with_archive(() => {
-    first = simulate(() => run_command(north()))
+    first = simulate(() => north.run())
     expect first.exit_code != 0 or first.stdout == north_table
 
     // After a disk error or a kill, the simulation cuts the power once the next run has ended. That
     // loses a tile that could be neither synced nor removed, and it takes another run to restore
     // it.
-    if first.exit_code is 3 | 137 { expect run_command(north()).stdout == north_table }
+    if first.exit_code is 3 | 137 { expect north.run().stdout == north_table }
     expect_north_to_finish()
   })
 }
@@ -1225,23 +1272,28 @@ test "whatever fails, a baseline's tiles are resumed and paced like any others" 
   stock_archive([("2018-07", [1, 2, 3]), ("2019-07", [2, 4, 6]), ("2020-07", [5, 5, 5])])
   Peers.limit = 3
   with_archive(() => {
-    arguments =
-      command("--to 2020-07 --baseline 2018-2019 --region a=0,0,0,2").replace("2020-01", "2020-07")
+    command = Command {
+      from: "2020-07",
+      to: "2020-07",
+      baseline: "2018-2019",
+      regions: ["a=0,0,0,2"],
+    }
+
     table = "region,month,mean,cells,baseline,years,anomaly\na,2020-07,5,3,3,2,2\n"
-    first = simulate(() => run_command(arguments))
+    first = simulate(() => command.run())
     expect first.stdout == table or first.exit_code != 0 and first.stdout == ""
-    expect run_command(arguments).stdout == table
+    expect command.run().stdout == table
   })
 }
 
 test "whatever fails while another archive's tiles are copied, none is spoiled or fetched again" {
   Peers.limit = 100
-  (first, second) = ("{peer_address("archive")}/a", "{peer_address("archive")}/b")
+  (first, second) = (archive_at("/a"), archive_at("/b"))
   Peers.layout = Layout { tile_rows: 5, tile_columns: 4 }
   Peers.others = Map.of_pairs([(first, [grid_of([0, 0, 0])]), (second, [grid_of([0, 1, 0])])])
   with_archive(() => {
     _ = tile_requests(first)
-    _ = simulate(() => run_command(north().replace(peer_address("archive"), second)))
+    _ = simulate(() => Command { ..north, archive: second }.run())
     _ = tile_requests(second)
     expect tile_requests(first) == []
 
@@ -1267,7 +1319,7 @@ test "after one kill or failed sync, the next run's tiles survive a power cut" {
     ),
   )
   with_archive(() => {
-    first = simulate(replay: faults, () => run_command(north()))
+    first = simulate(replay: faults, () => north.run())
     expect first.exit_code != 0 and first.stderr.contains(message)
     expect_north_to_finish()
   })
@@ -1275,7 +1327,7 @@ test "after one kill or failed sync, the next run's tiles survive a power cut" {
 
 test "runs at the same time share the limit and the tiles" {
   with_archive(() => {
-    runs = simulate(only: [], () => tasks.map_index(3, _ => run_command(north())))
+    runs = simulate(only: [], () => tasks.map_index(3, _ => north.run()))
     expect runs.all(run => run.stdout == north_table)
     expect Peers.requests.count(request => request.contains("bytes=")) == 2
   })
@@ -1286,8 +1338,8 @@ test "runs at the same time against an archive and its mirrors fetch each tile o
   archives = addresses()
   with_archive(() => {
     runs = simulate(only: [], () => tasks.map_index(3, number => {
-      arguments = north().replace(peer_address("archive"), archives[number])
-      run_command("XDG_STATE_HOME=/state{number} {arguments}")
+      environment = "XDG_STATE_HOME=/state{number}"
+      Command { ..north, archive: archives[number], environment }.run()
     }))
 
     expect runs.all(run => run.stdout == north_table)
@@ -1297,7 +1349,7 @@ test "runs at the same time against an archive and its mirrors fetch each tile o
 
 test "runs that keep their tiles apart still share the limit" {
   with_archive(() => {
-    runs = tasks.map_index(3, number => run_command("{north()} --cache tiles{number}"))
+    runs = tasks.map_index(3, number => Command { ..north, cache: "tiles{number}" }.run())
     expect runs.all(run => run.stdout == north_table) and Peers.requests.size == 9
   })
 }
@@ -1305,7 +1357,10 @@ test "runs that keep their tiles apart still share the limit" {
 test "runs with their own state folders don't fetch the same tile twice" {
   Peers.limit = 9
   with_archive(() => {
-    runs = tasks.map_index(3, number => run_command("XDG_STATE_HOME=/state{number} {north()}"))
+    runs = tasks.map_index(3, number => {
+      Command { ..north, environment: "XDG_STATE_HOME=/state{number}" }.run()
+    })
+
     expect runs.all(run => run.stdout == north_table)
     expect Peers.requests.count(request => request.contains("bytes=")) == 2
   })
@@ -1323,10 +1378,10 @@ test "a run that shares only the cache can't change a tile between its check and
     (first, second) = sim.pause_at_file_operation(
       operation,
       10s,
-      () => run_command(north()),
+      () => north.run(),
       _ => {
         Peers.grids[0] = Peers.grids[1]
-        run_command("XDG_STATE_HOME=/other {north()}")
+        Command { ..north, environment: "XDG_STATE_HOME=/other" }.run()
       },
     )
 
@@ -1342,7 +1397,7 @@ test "a run waits if earlier ones have nearly used up a daily limit" {
     start = Clock.now()
     history = pace.History { requests: List.filled(9_998, start - 20h) }
     write_file("/state/tilefetch/127.0.0.1.json", json.encode(history))
-    run = run_command(north().replace("--limit 3 --per 1m", "--limit 10000 --per 24h"))
+    run = Command { ..north, limit: "10000", per: "24h" }.run()
     expect run.stdout == north_table
     expect Peers.times.map(time => (Moment.epoch() + time - start) / 1h) == [0, 0, 4]
   })
@@ -1352,7 +1407,7 @@ test "the limit is shared however the host's name is spelled" {
   spelling = each("LocalHost", "localhost.")
   with_archive(() => {
     for host in ["localhost", spelling] {
-      expect run_command(north().replace("127.0.0.1", host)).stdout == north_table
+      expect Command { ..north, archive: archive_at(host: host) }.run().stdout == north_table
     }
 
     expect Peers.requests.size == 4
@@ -1367,12 +1422,12 @@ test "the limit is shared however the host's address is spelled" {
   )
   with_archive(() => {
     // The fake doesn't listen on IPv6, but a request counts even if it's refused.
-    hourly = north().replace("--limit 3 --per 1m", "--limit 1 --per 1h")
-    first = start_command(hourly.replace("127.0.0.1", one))
+    hourly = Command { ..north, limit: "1", per: "1h" }
+    first = start_command(Command { ..hourly, archive: archive_at(host: one) }.line())
     wait(1m)
     first.signal(:kill)
 
-    second = start_command(hourly.replace("127.0.0.1", other))
+    second = start_command(Command { ..hourly, archive: archive_at(host: other) }.line())
     wait(1m)
     second.signal(:kill)
     expect second.stderr() == "tilefetch: waiting 3542s until the archive allows another request\n"
@@ -1381,10 +1436,10 @@ test "the limit is shared however the host's address is spelled" {
 
 test "without XDG_STATE_HOME the history is in the home folder, and damage to it stops the run" {
   with_archive(() => {
-    arguments = "XDG_STATE_HOME= HOME=/home/ann {north()}"
-    expect run_command(arguments).stdout == north_table
+    command = Command { ..north, environment: "XDG_STATE_HOME= HOME=/home/ann" }
+    expect command.run().stdout == north_table
     write_file("/home/ann/.local/state/tilefetch/127.0.0.1.json", "\{")
-    run = run_command(arguments)
+    run = command.run()
     expect run.exit_code == 3 and run.stderr.contains("is damaged") and Peers.requests.size == 3
   })
 }
@@ -1392,13 +1447,13 @@ test "without XDG_STATE_HOME the history is in the home folder, and damage to it
 test "a run that's killed during a retry delay leaves the rest of it to the next" {
   Peers.next_delay = each(10m, 100h)
   with_archive(() => {
-    first = start_command(north())
+    first = start_command(north.line())
     wait(1m)
     first.signal(:kill)
     expect Peers.requests.size == 1
 
     // `run_command` would give up after a day.
-    second = start_command(north())
+    second = start_command(north.line())
     expect second.wait_for_exit(101h) == 0 and second.stdout() == north_table
   })
 }
@@ -1406,7 +1461,7 @@ test "a run that's killed during a retry delay leaves the rest of it to the next
 test "a mistaken delay is cleared as README.md says, and its request still counts" {
   Peers.next_delay = 100_000h
   with_archive(() => {
-    first = start_command(north())
+    first = start_command(north.line())
     wait(10s)
     first.signal(:kill)
     Peers.paused_until = Moment.epoch()
@@ -1416,7 +1471,7 @@ test "a mistaken delay is cleared as README.md says, and its request still count
     end = json.decode<pace.History>(history).paused_until else panic("the delay is saved")
     write_file(file, history.replace("\"paused_until\":\"{end}\"", `"paused_until":null`))
 
-    expect run_command(north()).stdout == north_table
+    expect north.run().stdout == north_table
     expect Peers.times.map(time => (time - Peers.times[0]) / 1m) == [0, 0, 0, 1]
   })
 }
@@ -1426,14 +1481,14 @@ test "a day's delay that can't be saved holds back a run that starts at once" {
   Peers.next_delay = 24h
   with_archive(() => {
     // The disk fills up while the throttle is on its way.
-    first = start_command(north())
+    first = start_command(north.line())
     wait(1s)
     set_disk_fault(:full)
     wait(2s)
     set_disk_fault(:ok)
     expect first.stderr().contains("can't be saved")
 
-    second = start_command(north())
+    second = start_command(north.line())
     wait(25h)
     expect first.exit_code() == 3 and second.stdout() == north_table
     expect Peers.times[1] - Peers.times[0] >= 24h
@@ -1443,7 +1498,7 @@ test "a day's delay that can't be saved holds back a run that starts at once" {
 test "an archive that's down is reported, and no table is printed" {
   with_archive(() => {
     set_peer("archive", each(:down, :stall, :drop))
-    run = run_command(north())
+    run = north.run()
     expect run.exit_code == 1 and run.stdout == "" and run.stderr.contains("after 8 attempts")
   })
 }
