@@ -419,11 +419,18 @@ test "a month or a variable that the archive lacks is reported before any tile i
   })
 }
 
+// A ring of 72 boxes around the globe.
+fn many_regions() -> List<Text> {
+  List.filled_by(72, at => "r0_{at * 5}=0,4.75,{at * 5},{at * 5 + 4}.75")
+}
+
 test "a mistake on the command line sends nothing" {
+  many = Command { archive: "https://localhost:9/latest", regions: many_regions() }
   (command, message) = each(
     (Command { to: "2019-12" }, "--from is after --to"),
     (Command { regions: [] }, "--region"),
     (Command { regions: ["a=0,0,0,0", "a=1,1,1,1"] }, "the same name"),
+    (Command { ..many, regions: many.regions + ["r0_0=5,9.75,0,4.75"] }, "the same name"),
     (Command { regions: ["a=1,0,0,0"] }, "NAME=SOUTH,NORTH,WEST,EAST"),
     (Command { regions: ["alps=45.099998474,47.9,5.1,16.2"] }, "--region"),
     (Command { regions: ["arctic=80,90.00001,0,360"] }, "--region"),
@@ -441,50 +448,41 @@ test "a mistake on the command line sends nothing" {
   )
   with_archive(() => {
     run = command.run()
-    expect run.exit_code == 2 and run.stderr.contains(message) and Peers.requests.is_empty()
+    expect run.exit_code == 2 and run.stderr.contains(message) and run.stdout == ""
+    expect Peers.requests.is_empty()
   })
 }
 
-const alps: Str = "alps=45.1,47.9,5.1,16.2"
+test "a file that's in the cache's way is named before anything is sent" {
+  alps = Command { archive: "http://127.0.0.1:9", regions: ["alps=45.1,47.9,5.1,16.2"] }
+  notes = Command { cache: "notes.txt" }
+  winter = Command {
+    ..notes,
+    regions: alps.regions,
+    from: "2019-12",
+    to: "2020-02",
+    unit: "season",
+  }
 
-test "a file that's in the way of the variable's folder or the archive's is named" {
-  file = each("tiles/t2m", "tiles/t2m/127.0.0.1_9_eda671af302bb083")
-  with_archive(() => {
-    write_file(file, "not a folder\n")
-    if file != "tiles/t2m" { write_file("tiles/t2m/README", "my tiles\n") }
-    run = Command { archive: "http://127.0.0.1:9", regions: [alps] }.run()
-    expect run.exit_code == 3 and run.stderr.contains(file) and run.stdout == ""
-  })
-}
-
-fn many_regions() -> List<Text> {
-  List.filled_by(72, at => "r0_{at * 5}=0,4.75,{at * 5},{at * 5 + 4}.75")
-}
-
-test "many regions are checked, and then the cache, before anything is sent" {
-  many = Command { archive: "https://localhost:9/latest", regions: many_regions() }
-  (command, exit_code, message) = each(
-    (Command { ..many, cache: "notes.txt" }, 3, "notes.txt"),
-    (Command { ..many, regions: many_regions() + ["r0_0=5,9.75,0,4.75"] }, 2, "same name"),
-  )
-  with_archive(() => {
-    write_file("notes.txt", "not a folder\n")
-    run = command.run()
-    expect run.exit_code == exit_code and run.stderr.contains(message) and run.stdout == ""
-  })
-}
-
-test "a cache that can't be written is reported" {
   (file, command) = each(
     ("tiles", Command {}),
-    ("notes.txt", Command { cache: "notes.txt" }),
-    ("notes.txt", Command { cache: "notes.txt", redirects: "0" }),
-    ("notes.txt", Command { cache: "notes.txt", redirects: "10" }),
+    ("tiles/t2m", alps),
+    ("tiles/t2m/127.0.0.1_9_eda671af302bb083", alps),
+    ("notes.txt", notes),
+    ("notes.txt", Command { ..notes, redirects: "0" }),
+    ("notes.txt", Command { ..notes, redirects: "10" }),
+    (
+      "notes.txt",
+      Command { ..notes, archive: "https://localhost:9/latest", regions: many_regions() },
+    ),
+    ("notes.txt", Command { ..winter, baseline: "2025-2025" }),
   )
   with_archive(() => {
     write_file(file, "not a folder\n")
+    if file.starts_with("tiles/t2m/") { write_file("tiles/t2m/README", "my tiles\n") }
     run = command.run()
     expect run.exit_code == 3 and run.stderr.contains(file) and run.stdout == ""
+    expect Peers.requests.is_empty()
   })
 }
 
@@ -683,15 +681,6 @@ test "a baseline's winters begin in the December before, and are fetched once" {
 
     run = Command { ..winter, baseline: "2019-2021" }.run()
     expect run.exit_code == 1 and run.stderr.contains("2018-12")
-  })
-}
-
-test "a cache that can't be written is reported before a baseline is looked for" {
-  with_archive(() => {
-    write_file("notes.txt", "not a folder\n")
-    winter = Command { ..long_run, regions: [alps], from: "2019-12", to: "2020-02", unit: "season" }
-    run = Command { ..winter, baseline: "2025-2025", cache: "notes.txt" }.run()
-    expect run.exit_code == 3 and run.stderr.contains("notes.txt") and run.stdout == ""
   })
 }
 
