@@ -86,6 +86,9 @@ pub fn expect_north_to_finish() {
 
 // ## Mistakes
 
+// Nothing listens at this archive's address.
+const alps = Command { archive: "http://127.0.0.1:9", regions: ["alps=45.1,47.9,5.1,16.2"] }
+
 test "a month or a variable that the archive lacks is reported before any tile is fetched" {
   with_archive(() => {
     expect Command { to: "2020-03" }.run() == CommandResult {
@@ -124,6 +127,7 @@ test "a mistake on the command line sends nothing" {
     (Command { baseline: "2020" }, "--baseline"),
     (Command { limit: "0" }, "--limit"),
     (Command { per: "0s" }, "--per"),
+    (Command { per: "8761h" }, "--per"),
     (Command { redirects: each("11", "all", "-1", "1.5") }, "--redirects"),
     (Command { archive: "ftp:{archive_at().trim_prefix("http:")}" }, "--archive"),
     (Command { archive: archive_at("/../../era5") }, "--archive"),
@@ -136,21 +140,16 @@ test "a mistake on the command line sends nothing" {
 }
 
 test "a file that's in the cache's way is named before anything is sent" {
-  alps = Command { archive: "http://127.0.0.1:9", regions: ["alps=45.1,47.9,5.1,16.2"] }
-  notes = Command { cache: "notes.txt" }
-  winter = Command {
-    ..notes,
-    regions: alps.regions,
-    from: "2019-12",
-    to: "2020-02",
-    unit: "season",
-  }
-
+  notes = Command { ..alps, archive: archive_at(), cache: "notes.txt" }
+  winter = Command { ..notes, from: "2019-12", to: "2020-02", unit: "season" }
+  secure = Command { ..alps, archive: "https://LocalHost./era5/?dataset=b" }
   (file, command) = each(
     ("tiles", Command {}),
     ("tiles/t2m", alps),
     ("tiles/t2m/127.0.0.1_9_eda671af302bb083", alps),
+    ("tiles/t2m/localhost_443_f3d8c31d70302210", secure),
     ("notes.txt", notes),
+    ("notes.txt", Command { ..notes, limit: "2147483647", per: "8760h" }),
     ("notes.txt", Command { ..notes, redirects: "0" }),
     ("notes.txt", Command { ..notes, redirects: "10" }),
     (
@@ -165,5 +164,22 @@ test "a file that's in the cache's way is named before anything is sent" {
     run = command.run()
     expect run.exit_code == 3 and run.stderr.contains(file) and run.stdout == ""
     expect Peers.requests.is_empty()
+  })
+}
+
+test "the months left over are named before the cache is opened" {
+  winter = Command { ..alps, from: "2019-12", to: "2020-03", unit: "season", cache: "notes.txt" }
+  with_archive(() => {
+    write_file("notes.txt", "not a folder\n")
+    run = winter.run()
+    expect run.exit_code == 3 and run.stderr.contains("2020-03") and run.stdout == ""
+  })
+}
+
+test "a baseline with the winter of 0000 is refused even if the archive is down" {
+  winter = Command { ..alps, from: "2023-12", to: "2024-02", unit: "season", baseline: "0000-1991" }
+  with_archive(() => {
+    run = winter.run()
+    expect run.exit_code == 1 and run.stderr.contains("-0001-12") and run.stdout == ""
   })
 }

@@ -76,6 +76,8 @@ pub shared type FakeArchive {
   pub requests: List<Text> = [],
   pub times: List<Duration> = [],
   pub next_delay: Duration? = none,  // if it's set, the next request is throttled for this long
+  // if it's set, the next request is throttled with this Retry-After, and nothing is enforced
+  pub next_retry_after: Text? = none,
   pub paused_until: Moment = Moment.epoch(),
   // the status and the Location for each path that has moved
   pub moves: Map<Text, (Int, Text)> = Map(),
@@ -121,6 +123,10 @@ pub FakeArchive is Peers {
       @paused_until = request.at + delay
       headers: List<(Text, Text)> = [("retry-after", "{delay.seconds()}")]
       return FakeResponse { status: 429, headers, delay_ms: 2000 }
+    }
+
+    if @next_retry_after.take() is some(value) {
+      return FakeResponse { status: 429, headers: [("retry-after", value)] }
     }
 
     expect request.route[0] == "GET"

@@ -1,9 +1,10 @@
 // The limit and retry delays, from one run to the next.
 import json
+import time
 import server/scenarios { Peers, read_file, set_disk_fault, start_command, wait, write_file }
-import ../main { Command, archive_at, north, north_table, with_archive }
+import ../main { Command, archive_at, north, north_table, two_cells, two_cells_table, with_archive }
 import ../pace
-import ./fake_archive { FakeArchive }
+import ./fake_archive { FakeArchive, stock_two_cells }
 
 with scenarios
 with Peers = FakeArchive {}
@@ -112,5 +113,31 @@ test "a day's delay that can't be saved holds back a run that starts at once" {
     wait(25h)
     expect first.exit_code() == 3 and second.stdout() == north_table
     expect Peers.times[1] - Peers.times[0] >= 24h
+  })
+}
+
+test "a retry date that ends in UTC can't be read, and so the wait is one window" {
+  stock_two_cells()
+  with_archive(() => {
+    Peers.next_retry_after = time.format_http(Clock.now() + 10m).replace("GMT", "UTC")
+    expect Command { ..two_cells, per: "3s" }.run().stdout == two_cells_table
+    expect 3s <= Peers.times[1] - Peers.times[0] <= 4s
+  })
+}
+
+test "a run that's waiting out a delay holds up a mirror's run in the same cache" {
+  run_as_written()  // Shorter tests try this command with damaged input.
+  Peers.next_delay = 10m
+  Peers.limit = 9
+  with_archive(() => {
+    first = start_command(north.line())
+    wait(1m)
+    mirror = start_command(Command { ..north, archive: archive_at(host: "localhost") }.line())
+    wait(1m)
+    expect mirror.stderr().lines()[0] == "tilefetch: waiting for another run to finish"
+    expect Peers.requests.size == 1
+
+    expect first.wait_for_exit(1h) == 0 and mirror.wait_for_exit(1h) == 0
+    expect mirror.stdout() == north_table
   })
 }

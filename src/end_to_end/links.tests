@@ -3,7 +3,9 @@ import file_details
 import io
 import system
 import server/scenarios { CommandResult, Peers, main_host, peer_address, write_file }
-import ../main { Command, archive_folder, tile_file, two_cells, two_cells_table, with_archive }
+import ../main {
+  Command, archive_folder, index_file, tile_file, two_cells, two_cells_table, with_archive,
+}
 import ./fake_archive { FakeArchive, months_requested, stock_two_cells }
 
 with scenarios
@@ -51,5 +53,18 @@ test "an archive's folder that's moved out and linked back stops that archive, a
     expect two_cells.run() == refusal_of(folder)
     expect Command { ..two_cells, archive: peer_address("mirror") }.run() == two_cells_downloaded()
     expect months_requested().size == 2
+  })
+}
+
+test "a link to nothing that stands for one of the archive's own folders is named" {
+  stock_two_cells()
+  with_archive(() => {
+    own = archive_folder("tiles")
+    (path, requests): (Text, List<Text>) =
+      each(("tiles/t2m", []), (own, []), ("{own}/2020-01", [index_file]))
+    link(path, "absent")
+    expect two_cells.run()
+      == CommandResult { exit_code: 3, stderr: "tilefetch: {path}: no such file or folder\n" }
+    expect Peers.requests == requests
   })
 }

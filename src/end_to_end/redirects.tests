@@ -98,6 +98,16 @@ test "a redirect that can't be read names the file" {
   with_archive(() => expect_failure(latest().run(), ["{file}: a redirect has no Location"]))
 }
 
+test "a redirect that the HTTP library won't send names the file" {
+  (host, path) = each(("localhost", "/a%00b"), ("localhost.", "//v2/{index_file}"))
+  stock_two_cells()
+  Peers.moves["/{index_file}"] = (302, archive_at(path, host))
+  with_archive(() => {
+    expect_failure(Command { ..two_cells, archive: archive_at(host: host) }.run(), [index_file])
+    expect Peers.requests == [index_file]
+  })
+}
+
 test "a redirect is followed however it and --archive spell the host" {
   spellings: [Str] = ["localhost", "LocalHost."]
   (given, pointed) = (each(spellings), each(spellings))
@@ -202,6 +212,21 @@ test "when /latest moves on to another release, the table is the new release's" 
     Peers.moves["/latest/{tile_file}"] = (302, "/v3/{tile_file}")
     expect latest().run().stdout == "region,month,mean,cells\na,2020-01,4,2\n"
     expect Peers.requests.last() == "v3/t2m/2020-01/0.f32 bytes=4-7"
+  })
+}
+
+test "a release that /latest has moved on from is downloaded again" {
+  stock_two_cells()
+  move_latest_to_v2()
+  Peers.others[archive_at("/v3")] = [[5, 7]]
+  with_archive(() => {
+    expect latest().run().stdout == two_cells_table
+    for file in [index_file, tile_file] { Peers.moves["/latest/{file}"] = (302, "/v3/{file}") }
+    expect latest().run().stdout == "region,month,mean,cells\na,2020-01,6,2\n"
+
+    earlier = Peers.requests.size
+    expect Command { ..two_cells, archive: archive_at("/v2") }.run().stdout == two_cells_table
+    expect Peers.requests[earlier..] == ["v2/{index_file}", "v2/{tile_file} bytes=0-7"]
   })
 }
 
