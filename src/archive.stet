@@ -5,6 +5,7 @@ import system
 import time { YearMonth }
 import web
 import ./blocks { ByteRange }
+import ./delays
 import ./origins { Address, Target }
 import ./pace { Limit }
 import ./redirects { Redirects }
@@ -42,79 +43,6 @@ pub fn Archive.new(
   Archive { name, address, max_redirects, limit, turns }
 }
 
-// A date in Retry-After is on the archive's clock, which may not agree with ours.
-fn sent_at(response: web.Response, now: Moment) -> Moment {
-  time.parse_http(response.header("date") else "", now) else now
-}
-
-// Returns each delay in a Retry-After that can be read. A proxy may have joined several.
-fn read_delays(value: [u8], sent: Moment) -> List<Duration> {
-  claim if time.parse_retry_after(value, sent, forever) is some(delay) {
-    result.has(delay)
-  } else {
-    every part in value.split(',').list() {
-      if time.parse_retry_after(part.trim(), sent, forever) is some(delay) { result.has(delay) }
-    }
-  }
-
-  // None is made up, so what can't be read is never taken for a short delay.
-  claim every delay in result {
-    parts = value.split(',').list()
-    time.parse_retry_after(value, sent, forever) == delay
-      or (any part in parts { time.parse_retry_after(part.trim(), sent, forever) == delay })
-      or any at in 1..parts.size {
-        time.parse_retry_after(concat([parts[at - 1], ",", parts[at]]).trim(), sent, forever)
-          == delay
-      }
-  }
-
-  if time.parse_retry_after(value, sent, forever) is some(delay) { return [delay] }
-
-  parts = value.split(',').list()
-  var delays = parts.filter_map(part => time.parse_retry_after(part.trim(), sent, forever))
-
-  // A date has a comma of its own, and so is two parts.
-  for at in 1..parts.size {
-    pair = concat([parts[at - 1], ",", parts[at]])
-    if time.parse_retry_after(pair.trim(), sent, forever) is some(delay) { delays.push(delay) }
-  }
-
-  delays
-}
-
-// Returns how long the archive has asked to be left alone, however long that is.
-fn requested_pause(response: web.Response, limit: Limit, now: Moment) -> Duration? {
-  // A proxy may add a delay of its own, and each has to be obeyed.
-  claim every (name, value) in response.headers.raw() {
-    if name.equals_no_case_ascii("retry-after") {
-      every delay in read_delays(value, sent_at(response, now)) {
-        result is some(pause) and pause >= delay
-      }
-    }
-  }
-
-  // A throttle, or any refusal that asks for a delay, gets one that it names or a whole period.
-  claim if response.status == 429
-      or (response.status >= 400 and response.headers.has("retry-after")) {
-    result is some(pause)
-      and (pause >= limit.per or any (name, value) in response.headers.raw() {
-        name.equals_no_case_ascii("retry-after")
-          and read_delays(value, sent_at(response, now)).has(pause)
-      })
-  }
-
-  // `Headers.all` would leave out a value that isn't UTF-8, and any delay that's joined to it.
-  delays = response.headers.raw()
-    .filter(((name, _)) => name.equals_no_case_ascii("retry-after"))
-    .flat_map(((_, value)) => read_delays(value, sent_at(response, now)))
-  if delays.max() is some(longest) { return longest }
-
-  // It may have counted requests that we don't know of, and after one window those have expired.
-  wants_pause =
-    response.status == 429 or (response.status >= 400 and response.headers.has("retry-after"))
-  if wants_pause { limit.counted_for() } else { none }
-}
-
 fn is_worth_retrying(failure: web.SendResult) -> Bool {
   // The client keeps no headers from a redirect whose body breaks off.
   if failure is :truncated(status, _) and redirects.is_redirect(status) { return true }
@@ -141,16 +69,16 @@ fn Archive.request(edit self, target: Target, range: ByteRange?) -> web.Call {
 
   // Whatever delay a response asks for is passed on, whether or not it's a success.
   claim after Address.open returned opened {
-    any requested_pause(read, _, _) returned _ { identical(read, opened.response) }
+    any delays.requested_pause(read, _, _) returned _ { identical(read, opened.response) }
   }
 
   claim after Address.open failed :response(refusal) {
-    any requested_pause(read, _, _) returned _ { identical(read, refusal) }
+    any delays.requested_pause(read, _, _) returned _ { identical(read, refusal) }
   }
 
-  claim before requested_pause { Turns.finish never called }
+  claim before delays.requested_pause { Turns.finish never called }
   claim before Turns.finish(_, pause) {
-    every requested_pause returned asked { pause == asked }
+    every delays.requested_pause returned asked { pause == asked }
   }
 
   // A throttle is never passed over, however little of it could be read.
@@ -173,15 +101,7 @@ fn Archive.request(edit self, target: Target, range: ByteRange?) -> web.Call {
 
   @turns.begin()
   call = @address.open(target, request) catch failure {
-    pause = if failure is :response(response) {
-      requested_pause(response, @limit, Clock.now())
-    } else if failure.status() is some(status) {
-      requested_pause(web.Response { status }, @limit, Clock.now())  // Its headers are lost.
-    } else {
-      none
-    }
-
-    @turns.finish(pause)
+    @turns.finish(delays.pause_after_failure(failure, @limit, Clock.now()))
     if failure is :response(response) and redirects.is_redirect(response.status) {
       fail Redirected { response }
     }
@@ -190,7 +110,7 @@ fn Archive.request(edit self, target: Target, range: ByteRange?) -> web.Call {
     fail Unavailable { reason: failure.describe() }
   }
 
-  @turns.finish(requested_pause(call.response, @limit, Clock.now()))
+  @turns.finish(delays.requested_pause(call.response, @limit, Clock.now()))
   call
 }
 

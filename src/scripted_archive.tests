@@ -70,3 +70,28 @@ pub fn play(
   expect outcome.result == true and heard.size == replies.size
   heard
 }
+
+pub fn ok() -> List<Step> { reply(200, [], "index") }
+
+pub fn read_indexes(edit source: Archive, count: Int) {
+  for _ in 0..count { expect source.index("t2m") == "index".bytes }
+}
+
+// Returns how many seconds the program lets pass after this reply.
+pub fn seconds_after(
+  take first: List<Step>,
+  limit: Limit = Limit { requests: 100, per: 1m },
+) -> Int {
+  heard = play([first, ok()], limit, source => read_indexes(edit source, 1))
+  expect heard.all(request => request.path == "/t2m/index.json")
+  (heard[1].at - heard[0].at).seconds()
+}
+
+// Sends each ~ in the reply as a byte that isn't UTF-8.
+pub fn garble(take steps: List<Step>) -> List<Step> {
+  for edit step in steps {
+    if step.action is :send(bytes) { step.action = :send(bytes.replace("~", [0xff])) }
+  }
+
+  steps
+}
