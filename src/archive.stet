@@ -1,5 +1,4 @@
 // The archive's HTTP interface. Every request goes through `Archive.request`, which waits its turn.
-import backoff { Backoff }
 import json
 import system
 import time { YearMonth }
@@ -9,12 +8,11 @@ import ./delays
 import ./origins { Address, Target }
 import ./pace { Limit }
 import ./redirects { Redirects }
+import ./retries { Attempts, Setback, Unavailable }
 import ./turns { Turns }
 
 // How long the archive may be silent. A request waits for a connection, and then for the headers.
 const patience = turns.longest_request / 5
-
-const max_attempts = 8
 
 // No other archive has the same `name`.
 pub unique type Archive {
@@ -24,14 +22,6 @@ pub unique type Archive {
   limit: Limit,
   turns: Turns,
 }
-
-// Something went wrong that may go right next time.
-pub data Setback { reason: Text }
-
-// Trying again wouldn't help, or hasn't.
-pub data Unavailable { reason: Text }
-
-data Redirected { response: web.Response }
 
 pub fn Archive.new(
   name: Str,
@@ -43,29 +33,13 @@ pub fn Archive.new(
   Archive { name, address, max_redirects, limit, turns }
 }
 
-fn is_worth_retrying(failure: web.SendResult) -> Bool {
-  // The client keeps no headers from a redirect whose body breaks off.
-  if failure is :truncated(status, _) and redirects.is_redirect(status) { return true }
-  if failure.status() is some(status) { return status is 200..=299 | 408 | 425 | 429 | 500..=599 }
-  match failure {
-    :not_sent(cause) => not cause.is_lasting()
-    :invalid(_) | :canceled(_) => false
-    else => true
-  }
-}
-
-fn Archive.request(edit self, target: Target, range: ByteRange?) -> web.Call {
+// Sends one request in its turn, and passes on any delay that the reply asks for.
+fn Archive.send(edit self, target: Target, request: web.Request) -> web.Call {
   claim before Address.open { Turns.begin returned _ and Turns.finish never called }
+  claim never uses web.Http.send except [Address.open]
   claim Address.open.calls.size <= 1
   claim after Address.open returned _ { Turns.finish called }
   claim after Address.open failed _ { Turns.finish called }
-
-  // One turn is one request. The client's own retries and redirects wouldn't be counted, and nor
-  // would its resending a lost request on a connection that it had kept open.
-  claim never uses web.Http.send except [Address.open]
-  claim before Address.open(_, _, sent) {
-    sent.max_redirects == 0 and sent.headers.has(("connection", "close"))
-  }
 
   // Whatever delay a response asks for is passed on, whether or not it's a success.
   claim after Address.open returned opened {
@@ -88,6 +62,26 @@ fn Archive.request(edit self, target: Target, range: ByteRange?) -> web.Call {
     }
   }
 
+  @turns.begin()
+  call = @address.open(target, request) catch failure {
+    @turns.finish(delays.pause_after_failure(failure, @limit, Clock.now()))
+    fail failure
+  }
+
+  @turns.finish(delays.requested_pause(call.response, @limit, Clock.now()))
+  call
+}
+
+fn Archive.request(edit self, target: Target, range: ByteRange?) -> web.Call {
+  claim never uses web.Http.send except [Archive.send]
+  claim Address.open.calls.size <= 1
+
+  // One turn is one request. The client's own retries and redirects wouldn't be counted, and nor
+  // would its resending a lost request on a connection that it had kept open.
+  claim before Address.open(_, _, sent) {
+    sent.max_redirects == 0 and sent.headers.has(("connection", "close"))
+  }
+
   var headers: List<(Str, Str)> = [("connection", "close")]
   range_header = range.map(wanted => "bytes={wanted.start}-{wanted.end - 1}")
   if range_header is some(value) { headers.push(("range", value)) }
@@ -99,19 +93,13 @@ fn Archive.request(edit self, target: Target, range: ByteRange?) -> web.Call {
     allow_close_delimited: true,  // A cut shows in the index's JSON, or in a tile's checksums.
   }
 
-  @turns.begin()
-  call = @address.open(target, request) catch failure {
-    @turns.finish(delays.pause_after_failure(failure, @limit, Clock.now()))
-    if failure is :response(response) and redirects.is_redirect(response.status) {
-      fail Redirected { response }
-    }
+  @send(target, request)
+}
 
-    if is_worth_retrying(failure) { fail Setback { reason: failure.describe() } }
-    fail Unavailable { reason: failure.describe() }
-  }
-
-  @turns.finish(delays.requested_pause(call.response, @limit, Clock.now()))
-  call
+// The HTTP library takes a redirect for a failure, since it's told not to follow any.
+fn redirect_in(failure: web.SendResult) -> read web.Response? {
+  :response(response) = failure else return none
+  if redirects.is_redirect(response.status) { response } else { none }
 }
 
 fn Archive.target_after(self, redirect: web.Response, followed: Size) -> Target {
@@ -132,8 +120,9 @@ fn Archive.open_file(edit self, path: Url, range: ByteRange?) -> web.Call {
   loop {
     invariant Address.open.calls.size <= followed <= @max_redirects
 
-    return @request(target, range) catch Redirected { response } {
-      target = @target_after(response, followed)
+    return @request(target, range) catch web.SendResult(failure) {
+      redirect = redirect_in(failure) else retries.judge_failure(failure)
+      target = @target_after(redirect, followed)
       followed += 1
       continue
     }
@@ -142,15 +131,6 @@ fn Archive.open_file(edit self, path: Url, range: ByteRange?) -> web.Call {
 
 fn read_piece(edit call: web.Call, edit piece: List<u8>) -> Bool {
   call.next(edit piece) catch failure { fail Setback { reason: failure.describe() } }
-}
-
-pub fn new_retries() -> Backoff { Backoff.new(max_attempts, first_delay: 1s, max_delay: 1m) }
-
-// Waits before another attempt, or fails if there have been too many.
-pub fn back_off(edit retries: Backoff, setback: Setback) {
-  if not retries.wait() {
-    fail Unavailable { reason: "{setback.reason} (after {max_attempts} attempts)" }
-  }
 }
 
 fn Archive.read_index(edit self, variable: Str) -> List<u8> {
@@ -166,10 +146,10 @@ fn Archive.read_index(edit self, variable: Str) -> List<u8> {
 }
 
 pub fn Archive.index(edit self, variable: Str) -> List<u8> {
-  var retries = new_retries()
+  var attempts = Attempts.new()
   loop {
     return @read_index(variable) catch Setback(setback) {
-      back_off(edit retries, setback)
+      attempts.back_off(setback)
       continue
     }
   }

@@ -4,13 +4,13 @@
 //
 // Each archive has a folder of its own, and a run writes in no other. A block that another folder
 // has is copied and not shared, since that archive may revise it.
-import backoff { Backoff }
 import io
 import time { YearMonth }
-import ./archive { Archive, Setback, TileName }
+import ./archive { Archive, TileName }
 import ./blocks { Blocks, ByteRange }
 import ./downloads { Download }
 import ./links { Top }
+import ./retries { Attempts, Setback }
 import ./turns
 
 // One variable's tiles. Someone else may share the folder, and mustn't change a tile between its
@@ -198,7 +198,6 @@ fn fetch_range(
   range: ByteRange,
   edit download: Download,
   file: io.File,
-  edit retries: Backoff,
 ) {
   proved require download.lacks(range) and download.next_range() == range
 
@@ -239,10 +238,7 @@ fn fetch_range(
       match download.receive(transfer.at, transfer.piece) {
         :needs_more => break
         :damaged => fail Setback { reason: "a block doesn't match its checksum" }
-        :verified(block, bytes) => {
-          write_block(file, download.blocks, block, bytes)
-          retries.reset()
-        }
+        :verified(block, bytes) => write_block(file, download.blocks, block, bytes)
       }
     }
   }
@@ -257,17 +253,10 @@ fn fetch_missing(edit source: Archive, name: TileName, edit download: Download, 
 
   claim if succeeds { io.File.write_at never failed }
 
-  var retries = archive.new_retries()
+  var attempts = Attempts.new()
   while download.next_range() is some(range) {
-    fetch_range(
-      edit source,
-      name,
-      range,
-      edit download,
-      file,
-      edit retries,
-    ) catch Setback(setback) {
-      archive.back_off(edit retries, setback)
+    fetch_range(edit source, name, range, edit download, file) catch Setback(setback) {
+      attempts.back_off(setback, download.verified_count())
     }
   }
 }
@@ -312,7 +301,7 @@ pub fn Cache.fetch(self, edit source: Archive, name: TileName, expected: Blocks)
   if file.size() > expected.size { file.resize(expected.size) }
 
   var download = Download.new(expected, @gather(name, expected, file))
-  missing = download.verified.count(is_verified => not is_verified)
+  missing = expected.count() - download.verified_count()
   if missing > 0 {
     Log.line("tilefetch: downloading {name.text()}, {missing} of {expected.count()} blocks")
   }

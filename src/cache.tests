@@ -3,8 +3,8 @@ import fake_net
 import system { FakeDisk }
 import test_peers { Step }
 import time { YearMonth }
-import ./archive { Unavailable }
 import ./blocks { blocks_of }
+import ./retries { Unavailable }
 import ./scripted_archive { Heard, cut_reply, play, reply }
 
 with fake_net, Http = client.new_pool(quiet: true), Fs, Disk, FileInfo, FileControl = FakeDisk.new()

@@ -47,6 +47,8 @@ pub fn Download.is_complete(self) -> Bool {
   @current == @verified.size
 }
 
+pub fn Download.verified_count(self) -> Size { @verified.count(is_verified => is_verified) }
+
 // True if the range lies within the tile, and shares no byte with a verified block.
 pub spec fn Download.lacks(self, range: ByteRange) -> Bool {
   range.start < range.end <= @blocks.size and every block, is_verified in @verified {

@@ -1,7 +1,7 @@
 // Answers a researcher's question: fetches the tiles that it needs, and adds up each region's
 // cells.
 import time { YearMonth }
-import ./archive { Archive, Setback, TileName, Unavailable }
+import ./archive { Archive, TileName }
 import ./averages { Series }
 import ./baselines { Normal }
 import ./cache { Cache, CachedTile }
@@ -11,6 +11,7 @@ import ./periods { PartOfYear }
 import ./questions { Question }
 import ./regions { Region }
 import ./report { Row }
+import ./retries { Unavailable }
 import ./tiles { RegionColumns, Tile }
 
 // Says which file the archive couldn't supply, and why.
