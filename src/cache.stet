@@ -10,8 +10,8 @@ import ./archive { Archive, TileName }
 import ./blocks { Blocks, ByteRange }
 import ./downloads { Download }
 import ./links { Top }
+import ./locks
 import ./retries { Attempts, Setback }
-import ./turns
 
 // One variable's tiles. Someone else may share the folder, and mustn't change a tile between its
 // check and its use, so they're kept out for as long as this exists. The folders are below `top`.
@@ -32,15 +32,17 @@ fn refuse_exit(top: Top, path: Str) {
 }
 
 pub fn Cache.open(folder: Path, variable: Str, archive_name: Str) -> Cache {
-  // If an earlier run made these but couldn't sync them, each call makes up for only its deepest.
   io.make_folders(folder)
   top = Top.open(folder)
-  variable_folder = top.inside(variable)
   own_folder = "{variable}/{archive_name}"
   refuse_exit(top, own_folder)
+
+  // An earlier run may have made these folders, and then failed to sync them. `make_folders` syncs
+  // an existing folder only if it's the last in the path, so each level gets a call of its own.
+  variable_folder = top.inside(variable)
   io.make_folders(variable_folder)
   io.make_folders(top.inside(own_folder))
-  lock = turns.lock("{variable_folder}/")
+  lock = locks.acquire("{variable_folder}/")
 
   // Earlier versions kept the months directly in the variable's folder, whatever the archive.
   var other_folders: List<Text> = [variable]

@@ -3,6 +3,7 @@
 import io
 import json
 import tasks
+import ./locks
 import ./pace { History, Limit, Pace }
 
 // A request that's still unanswered after this long has been given up.
@@ -15,14 +16,6 @@ pub unique type Turns { file: Path, pace: Pace, history: History, lock: io.Lock 
 
 pub data DamagedHistory { file: Text, reason: Text }
 pub data Interrupted {}
-
-// Takes a lock, and says so if it has to wait for it.
-pub fn lock(path: Path) -> io.Lock {
-  io.lock(path, wait: 0s) catch io.Error { reason: :busy, .. } {
-    Log.line("tilefetch: waiting for another run to finish")
-    io.lock(path)
-  }
-}
 
 fn read_history(file: Path) -> History {
   saved = io.read(file) catch io.Error { reason: :missing, .. } { return History {} }
@@ -44,7 +37,7 @@ fn save_history(file: Path, history: History) {
 
 // No other run can call this host until the result is dropped.
 pub fn Turns.open(folder: Path, host: Str, limit: Limit) -> Turns {
-  claim before read_history { lock returned _ }
+  claim before read_history { locks.acquire returned _ }
   claim if succeeds { result.pace.limit == limit }
 
   // Each saved request still counts, and will be saved again. A saved pause runs to its end.
@@ -60,7 +53,7 @@ pub fn Turns.open(folder: Path, host: Str, limit: Limit) -> Turns {
   }
 
   io.make_folders(folder)
-  held = lock("{folder}/{host}.lock")
+  held = locks.acquire("{folder}/{host}.lock")
   file: Path = "{folder}/{host}.json"
   var history = read_history(file)
 
