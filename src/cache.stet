@@ -12,6 +12,7 @@ import ./downloads { Download }
 import ./links { Top }
 import ./locks
 import ./retries { Attempts, Setback }
+import ./tile_files { check_blocks, copy_blocks, was_written, write_block }
 
 // One variable's tiles. Someone else may share the folder, and mustn't change a tile between its
 // check and its use, so they're kept out for as long as this exists. The folders are below `top`.
@@ -78,83 +79,6 @@ pub spec fn holds(contents: [List<u8>]) -> Bool {
     contents.get(tile.number) is some(whole)
       and range.start <= range.end <= whole.size
       and bytes == whole[range.start..range.end]
-  }
-}
-
-fn check_blocks(file: io.File, expected: Blocks) -> List<Bool> {
-  claim never uses files except [files.read]
-  claim if succeeds { result.size == expected.count() }
-
-  // No damaged block is trusted, and no intact one is fetched again.
-  claim every contents: List<u8> {
-    if succeeds and io.holds(file.name, contents) {
-      every block, is_verified in result { is_verified == expected.is_intact_in(contents, block) }
-    }
-  }
-
-  size = file.size()
-  var verified = List<Bool>()
-  for block in 0..expected.count() {
-    range = expected.range(block)
-    verified.push(
-      range.end <= size
-        and file.read_exact(range.start, range.end - range.start) is some(bytes)
-        and expected.is_intact(block, bytes)
-    )
-  }
-
-  verified
-}
-
-// Only verified blocks are written, and each in its own place.
-fn write_block(file: io.File, expected: Blocks, block: Size, bytes: [u8]) {
-  proved require block < expected.count() and expected.is_intact(block, bytes)
-
-  claim before io.File.write_at(written, at, contents) {
-    written.name == file.name and at == block * expected.block_size and contents == bytes
-  }
-
-  claim io.File.write_at(file, _, bytes) called
-  claim if succeeds { io.File.write_at never failed }
-
-  file.write_at(expected.range(block).start, bytes)
-}
-
-spec fn was_written(file_name: Str, block: Int) -> Bool {
-  any write_block(file, _, written, _) returned _ { file.name == file_name and written == block }
-}
-
-// Copies each block that `file` lacks and `other` has.
-fn copy_blocks(other: io.File, file: io.File, expected: Blocks, edit verified: List<Bool>) {
-  require verified.size == expected.count()
-
-  claim verified.size == expected.count()
-  claim every contents: List<u8> {
-    if succeeds and io.holds(other.name, contents) {
-      every block, had in old verified {
-        verified[block] == (had or expected.is_intact_in(contents, block))
-      }
-    }
-  }
-
-  claim every block, had in old verified {
-    verified[block] == (had or was_written(file.name, block))
-  }
-
-  claim before write_block(written, against, _, _) {
-    written.name == file.name and against == expected
-  }
-
-  size = other.size()
-  for block in 0..expected.count() {
-    range = expected.range(block)
-    if not verified[block]
-        and range.end <= size
-        and other.read_exact(range.start, range.end - range.start) is some(bytes)
-        and expected.is_intact(block, bytes) {
-      write_block(file, expected, block, bytes)
-      verified[block] = true
-    }
   }
 }
 
