@@ -1,5 +1,4 @@
-// The archive's HTTP interface. Every request goes through `Archive.request`, which waits its turn.
-import json
+// Opens a file at the archive, and follows its redirects. Every request waits for its turn.
 import system
 import time { YearMonth }
 import web
@@ -8,7 +7,7 @@ import ./delays
 import ./origins { Address, Target }
 import ./pace { Limit }
 import ./redirects { Redirects }
-import ./retries { Attempts, Setback, Unavailable }
+import ./retries { Unavailable }
 import ./turns { Turns }
 
 // How long the archive may be silent. A request waits for a connection, and then for the headers.
@@ -111,7 +110,7 @@ fn Archive.target_after(self, redirect: web.Response, followed: Size) -> Target 
 }
 
 // Makes one attempt at a file, following its redirects. Nothing about them is kept for the next.
-fn Archive.open_file(edit self, path: Url, range: ByteRange?) -> web.Call {
+pub fn Archive.open_file(edit self, path: Url, range: ByteRange?) -> web.Call {
   // A loop of redirects ends, and isn't a setback to be tried again.
   claim Address.open.calls.size <= old @max_redirects + 1
   claim every redirects.follow failed _ { fails Unavailable }
@@ -129,64 +128,6 @@ fn Archive.open_file(edit self, path: Url, range: ByteRange?) -> web.Call {
   }
 }
 
-fn read_piece(edit call: web.Call, edit piece: List<u8>) -> Bool {
-  call.next(edit piece) catch failure { fail Setback { reason: failure.describe() } }
-}
-
-fn Archive.read_index(edit self, variable: Str) -> List<u8> {
-  var call = @open_file("/{variable}/index.json", none), index = List<u8>(), piece = List<u8>()
-  while read_piece(edit call, edit piece) { index.extend(piece) }
-
-  // If the archive gave no length, only the JSON can show that the connection broke.
-  if call.response.maybe_truncated {
-    _ = json.parse(index) catch e { fail Setback { reason: "{e}" } }
-  }
-
-  index
-}
-
-pub fn Archive.index(edit self, variable: Str) -> List<u8> {
-  var attempts = Attempts.new()
-  loop {
-    return @read_index(variable) catch Setback(setback) {
-      attempts.back_off(setback)
-      continue
-    }
-  }
-}
-
 pub data TileName { variable: Text, month: YearMonth, number: Size }
 
 pub fn TileName.text(self) -> Text { "{@variable}/{@month}/{@number}.f32" }
-
-// An answer that's still arriving. `piece` is the part that came last, from offset `at` of the
-// tile.
-pub unique type Transfer {
-  call: web.Call,
-  pub readonly at: Size,
-  pub readonly piece: List<u8> = [],
-}
-
-// Returns false at the end of the answer.
-pub fn Transfer.advance(edit self) -> Bool {
-  @at += @piece.size
-  read_piece(edit @call, edit @piece)
-}
-
-// Returns where in the tile a response's body starts. A server may ignore the range and send it
-// all.
-fn body_start(response: web.Response) -> Size? {
-  if response.status == 200 { return 0 }
-  content_range = (try response.header("content-range")).lower_ascii()
-  (first, _) = (try content_range.strip_prefix("bytes ")).cut('-')
-  Size.of(try first.parse_digits(10))
-}
-
-// The answer may start before the range does, and may end anywhere.
-pub fn Archive.open_range(edit self, tile: TileName, range: ByteRange) -> Transfer {
-  claim before Archive.request(_, _, asked) { asked == range }
-
-  call = @open_file("/{tile.variable}/{tile.month}/{tile.number}.f32", range)
-  if body_start(call.response) is some(at) and at <= range.start { return Transfer { call, at } }
-  fail Setback { reason: "the answer isn't for the range that was requested" }
-}

@@ -2,6 +2,7 @@ import client
 import fake_net
 import system { FakeDisk }
 import test_peers { Step }
+import ./fetches { fetch_index }
 import ./scripted_archive {
   cut_reply, garble, ok, play, read_indexes, reply, seconds_after, unmeasured_reply,
 }
@@ -44,7 +45,7 @@ test "failed, lost and slow requests all count against the limit" {
 const small_index: Str = `{"latitudes": [90, -1.5e1], "name": "t2m", "months": {}}`
 
 fn expect_whole_index(replies: [List<Step>]) {
-  _ = play(replies, source => { expect source.index("t2m") == small_index.bytes })
+  _ = play(replies, source => { expect fetch_index(edit source, "t2m") == small_index.bytes })
 }
 
 test "an index that has no length and breaks off is asked for again" {
@@ -68,12 +69,14 @@ test "a refusal, or a redirect that isn't followed, isn't tried again" {
     reply(302, [each("x-none: 1", "location: ", "location: http://other/")], ""),
     garble(reply(302, ["location: /~"], "")),
   )
-  _ = play([answer], source => { expect source.index("t2m") fails Unavailable { .. } })
+  _ = play([answer], source => {
+    expect fetch_index(edit source, "t2m") fails Unavailable { .. }
+  })
 }
 
 test "an archive that keeps failing is given up" {
   _ = play(List.filled(8, reply(500, [], "")), source => {
-    expect source.index("t2m") fails Unavailable { .. }
+    expect fetch_index(edit source, "t2m") fails Unavailable { .. }
   })
 }
 
@@ -109,7 +112,7 @@ test "redirects aren't failures, and each attempt begins afresh at the given add
   }
 
   heard = play(replies, source => {
-    is_read = (source.index("t2m") == "index".bytes) catch Unavailable { .. } { false }
+    is_read = (fetch_index(edit source, "t2m") == "index".bytes) catch Unavailable { .. } { false }
     expect is_read == recovers
   })
 
@@ -123,7 +126,9 @@ test "a redirect whose body breaks off is a broken connection" {
   heard = play([cut, moved_to("/v2"), ok()], source => read_indexes(edit source, 1))
   expect heard.map(request => request.path) == ["/t2m/index.json", "/t2m/index.json", "/v2"]
 
-  _ = play(List.filled(8, cut), source => { expect source.index("t2m") fails Unavailable { .. } })
+  _ = play(List.filled(8, cut), source => {
+    expect fetch_index(edit source, "t2m") fails Unavailable { .. }
+  })
 }
 
 test "a redirect may lead to any path" {
@@ -143,7 +148,7 @@ test "a request to a path with two slashes is paced, given up and tried again li
 
 test "a path that hides a .. isn't requested" {
   _ = play([moved_to(each("/a/..;/b?hush", "/a%2F..%2Fb?hush"))], source => {
-    _ = source.index("t2m") catch Unavailable { reason } {
+    _ = fetch_index(edit source, "t2m") catch Unavailable { reason } {
       expect reason.contains("..") and not reason.contains("hush")
       return
     }

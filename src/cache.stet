@@ -9,9 +9,9 @@ import time { YearMonth }
 import ./archive { Archive, TileName }
 import ./blocks { Blocks, ByteRange }
 import ./downloads { Download }
+import ./fetches { fetch_missing }
 import ./links { Top }
 import ./locks
-import ./retries { Attempts, Setback }
 import ./tile_files { check_blocks, copy_blocks, was_written, write_block }
 
 // One variable's tiles. Someone else may share the folder, and mustn't change a tile between its
@@ -114,77 +114,6 @@ fn Cache.gather(self, name: TileName, expected: Blocks, file: io.File) -> List<B
   }
 
   verified
-}
-
-// Makes one request, and writes each block as soon as it's whole, so an interruption loses at most
-// one.
-fn fetch_range(
-  edit source: Archive,
-  name: TileName,
-  range: ByteRange,
-  edit download: Download,
-  file: io.File,
-) {
-  proved require download.lacks(range) and download.next_range() == range
-
-  claim before Archive.open_range(_, _, asked) { asked == range }
-
-  // Only verified blocks are written, and each in its own place.
-  claim before io.File.write_at(_, at, bytes) {
-    last Download.receive returned :verified(block, contents)
-      and bytes == contents
-      and at == block * (old download).blocks.block_size
-  }
-
-  // None is left unwritten.
-  claim after Download.receive returned :verified(_, contents) {
-    io.File.write_at(file, _, contents) called
-  }
-
-  // A request is held against the archive only if it got no further, or brought a wrong block.
-  claim if fails Setback(_) {
-    download.position() == (old download).position() or Download.receive returned :damaged
-  }
-
-  // Any other did get further, so a download that's getting nowhere uses up its attempts.
-  claim if succeeds {
-    download.position() > (old download).position() and not Download.receive returned :damaged
-  }
-
-  var transfer = source.open_range(name, range)
-  while not download.is_complete() {
-    // An answer that breaks off after bringing something new is just a short one.
-    has_piece = transfer.advance() catch Setback(broken) {
-      if download.next_range() == range { fail broken }
-      return
-    }
-
-    if not has_piece { break }
-    loop {
-      match download.receive(transfer.at, transfer.piece) {
-        :needs_more => break
-        :damaged => fail Setback { reason: "a block doesn't match its checksum" }
-        :verified(block, bytes) => write_block(file, download.blocks, block, bytes)
-      }
-    }
-  }
-
-  if download.next_range() == range { fail Setback { reason: "the answer had none of the range" } }
-}
-
-fn fetch_missing(edit source: Archive, name: TileName, edit download: Download, file: io.File) {
-  claim if succeeds {
-    every is_verified in download.verified { is_verified }
-  }
-
-  claim if succeeds { io.File.write_at never failed }
-
-  var attempts = Attempts.new()
-  while download.next_range() is some(range) {
-    fetch_range(edit source, name, range, edit download, file) catch Setback(setback) {
-      attempts.back_off(setback, download.verified_count())
-    }
-  }
 }
 
 // Returns the tile, after downloading whatever the cache lacks of it.

@@ -29,6 +29,20 @@ pub fn judge_failure(failure: web.SendResult) -> never {
   fail Unavailable { reason: failure.describe() }
 }
 
+// How the answer to a request for part of a tile came to an end.
+pub type Ending = finished | broken(Setback) | wrong_block
+
+// An answer is a setback if it had a wrong block, or if the download got no further. So one that
+// breaks off after bringing something new is just a short one.
+pub fn judge_answer(ending: Ending, got_further: Bool) {
+  match ending {
+    :wrong_block => fail Setback { reason: "a block doesn't match its checksum" }
+    :broken(_) | :finished if got_further => {}
+    :broken(setback) => fail setback
+    :finished => fail Setback { reason: "the answer had none of the range" }
+  }
+}
+
 // The attempts at one file. `verified_blocks` is how many it had at its last setback.
 pub unique type Attempts { delays: Backoff, verified_blocks: Size = 0 }
 

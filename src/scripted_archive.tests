@@ -1,6 +1,7 @@
 // An archive whose every byte is scripted, on a simulated network.
 import test_peers { Step, with_peers }
 import ./archive { Archive }
+import ./fetches { fetch_index }
 import ./origins { Address }
 import ./pace { Limit }
 import ./turns { Turns }
@@ -74,7 +75,7 @@ pub fn play(
 pub fn ok() -> List<Step> { reply(200, [], "index") }
 
 pub fn read_indexes(edit source: Archive, count: Int) {
-  for _ in 0..count { expect source.index("t2m") == "index".bytes }
+  for _ in 0..count { expect fetch_index(edit source, "t2m") == "index".bytes }
 }
 
 // Returns how many seconds the program lets pass after this reply.

@@ -6,6 +6,7 @@ import ./averages { Series }
 import ./baselines { Normal }
 import ./cache { Cache, CachedTile }
 import ./catalogs { Catalog, InvalidIndex }
+import ./fetches { fetch_index }
 import ./means { Sum, Term }
 import ./periods { PartOfYear }
 import ./questions { Question }
@@ -27,7 +28,7 @@ fn read_catalog(edit source: Archive, variable: Str, months: [YearMonth]) -> Cat
     last catalogs.parse returned parsed and identical(result, parsed)
   }
 
-  catalog = catalogs.parse(source.index(variable)) catch Unavailable { reason }
+  catalog = catalogs.parse(fetch_index(edit source, variable)) catch Unavailable { reason }
       | InvalidIndex { reason } {
     fail NotSupplied { file: "{variable}/index.json", reason }
   }
