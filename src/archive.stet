@@ -1,6 +1,5 @@
 // Opens a file at the archive, and follows its redirects. Every request waits for its turn.
 import system
-import time { YearMonth }
 import web
 import ./blocks { ByteRange }
 import ./delays
@@ -110,12 +109,13 @@ fn Archive.target_after(self, redirect: web.Response, followed: Size) -> Target 
 }
 
 // Makes one attempt at a file, following its redirects. Nothing about them is kept for the next.
-pub fn Archive.open_file(edit self, path: Url, range: ByteRange?) -> web.Call {
+pub fn Archive.open_file(edit self, path: Str, range: ByteRange?) -> web.Call {
   // A loop of redirects ends, and isn't a setback to be tried again.
   claim Address.open.calls.size <= old @max_redirects + 1
   claim every redirects.follow failed _ { fails Unavailable }
 
-  var target = Target.given(path), followed = 0
+  address = Url.inside("/", "/{path}") else panic("a file's path has only plain names")
+  var target = Target.given(address), followed = 0
   loop {
     invariant Address.open.calls.size <= followed <= @max_redirects
 
@@ -127,7 +127,3 @@ pub fn Archive.open_file(edit self, path: Url, range: ByteRange?) -> web.Call {
     }
   }
 }
-
-pub data TileName { variable: Text, month: YearMonth, number: Size }
-
-pub fn TileName.text(self) -> Text { "{@variable}/{@month}/{@number}.f32" }

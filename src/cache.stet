@@ -6,10 +6,11 @@
 // has is copied and not shared, since that archive may revise it.
 import io
 import time { YearMonth }
-import ./archive { Archive, TileName }
+import ./archive { Archive }
 import ./blocks { Blocks, ByteRange }
 import ./downloads { Download }
 import ./fetches { fetch_missing }
+import ./file_names { TileName }
 import ./links { Top }
 import ./locks
 import ./tile_files { check_blocks, copy_blocks, was_written, write_block }
@@ -56,8 +57,6 @@ pub fn Cache.open(folder: Path, variable: Str, archive_name: Str) -> Cache {
   Cache { top, own_folder, other_folders, variable, archive_name, lock }
 }
 
-fn tile_path(folder: Str, name: TileName) -> Text { "{folder}/{name.month}/{name.number}.f32" }
-
 // A tile whose every block has been verified. It borrows the lock, so it can't outlast it.
 pub type CachedTile { pub readonly number: Size, file: io.File, lock: read io.Lock }
 
@@ -103,7 +102,7 @@ fn Cache.gather(self, name: TileName, expected: Blocks, file: io.File) -> List<B
 
     // A stray file such as .DS_Store, or a stray link, may be listed among the folders. A loop of
     // links is :invalid.
-    path = tile_path(folder, name)
+    path = name.path_in(folder)
     if @top.find_exit(path) is not none { continue }
     other = io.open(@top.inside(path)) catch e {
       if e.reason is :missing | :not_folder | :invalid { continue }
@@ -138,8 +137,8 @@ pub fn Cache.fetch(self, edit source: Archive, name: TileName, expected: Blocks)
   }
 
   // No other archive's tile is changed.
-  claim before io.open_to_write(path, _, _) { path == @top.inside(tile_path(@own_folder, name)) }
-  claim before io.remove(path, _) { path == @top.inside(tile_path(@own_folder, name)) }
+  claim before io.open_to_write(path, _, _) { path == @top.inside(name.path_in(@own_folder)) }
+  claim before io.remove(path, _) { path == @top.inside(name.path_in(@own_folder)) }
   claim before write_block(written, _, _, _) {
     any io.open_to_write returned opened { written.name == opened.name }
   }
@@ -148,9 +147,9 @@ pub fn Cache.fetch(self, edit source: Archive, name: TileName, expected: Blocks)
   claim never uses io.File.write_at except [write_block]
   claim before io.File.resize(_, size) { size == expected.size }
 
-  own_tile = tile_path(@own_folder, name)
+  own_tile = name.path_in(@own_folder)
   refuse_exit(@top, own_tile)
-  io.make_folders(@top.inside("{@own_folder}/{name.month}"))
+  io.make_folders(@top.inside(name.month_in(@own_folder)))
   path = @top.inside(own_tile)
   file = io.open_to_write(path)
   if file.size() > expected.size { file.resize(expected.size) }
@@ -158,7 +157,7 @@ pub fn Cache.fetch(self, edit source: Archive, name: TileName, expected: Blocks)
   var download = Download.new(expected, @gather(name, expected, file))
   missing = expected.count() - download.verified_count()
   if missing > 0 {
-    Log.line("tilefetch: downloading {name.text()}, {missing} of {expected.count()} blocks")
+    Log.line("tilefetch: downloading {name.path()}, {missing} of {expected.count()} blocks")
   }
 
   fetch_missing(edit source, name, edit download, file)

@@ -2,9 +2,10 @@
 import io
 import json
 import web
-import ./archive { Archive, TileName }
+import ./archive { Archive }
 import ./blocks { ByteRange }
 import ./downloads { Download }
+import ./file_names { TileName, index_path }
 import ./retries { Attempts, Ending, Setback }
 import ./tile_files { write_block }
 
@@ -15,9 +16,8 @@ fn read_piece(edit call: web.Call, edit piece: List<u8>) -> Bool {
 // ## The index
 
 fn read_index(edit source: Archive, variable: Str) -> List<u8> {
-  var call = source.open_file("/{variable}/index.json", none)
-  var index = List<u8>()
-  var piece = List<u8>()
+  var call = source.open_file(index_path(variable), none)
+  var index = List<u8>(), piece = List<u8>()
   while read_piece(edit call, edit piece) { index.extend(piece) }
 
   // If the archive gave no length, only the JSON can show that the connection broke.
@@ -63,7 +63,7 @@ fn body_start(response: web.Response) -> Size? {
 fn open_range(edit source: Archive, tile: TileName, range: ByteRange) -> Transfer {
   claim before Archive.request(_, _, asked) { asked == range }
 
-  call = source.open_file("/{tile.variable}/{tile.month}/{tile.number}.f32", range)
+  call = source.open_file(tile.path(), range)
   if body_start(call.response) is some(at) and at <= range.start { return Transfer { call, at } }
   fail Setback { reason: "the answer isn't for the range that was requested" }
 }

@@ -1,17 +1,15 @@
 // tilefetch: regional means from a reanalysis archive. README.md shows how to run it.
 import cli
-import codec
 import io
-import net
 import settings
-import sha256
 import system
 import time { YearMonth }
 import web
 import ./archive { Archive }
 import ./baselines { Baseline }
 import ./cache { LinkedOut }
-import ./origins { Address, canonical_host }
+import ./file_names { archive_name }
+import ./origins { Address }
 import ./pace { Limit, Period, Requests }
 import ./periods { Unit }
 import ./questions { Question }
@@ -81,21 +79,10 @@ fn state_folder() -> Path {
     else fail settings.invalid("HOME", "it isn't set")
 }
 
-// Names the archive's folder in the cache. The address is hashed, since it may be long, differ from
-// another only in case, or have a secret in its query. The host and port are for people to read.
-fn archive_name(destination: net.Destination) -> Text {
-  (host, port) = (canonical_host(destination.host), destination.port)
-  (path, query) = destination.path_and_query.cut('?')
-  var address = "{host}:{port}{path.trim_suffix("/")}"
-  if query is some(text) { address.add("?{text}") }
-  "{host.first_bytes(64)}_{port}_{codec.hex(sha256.sha256(address)[..8])}"
-}
-
 fn connect(url: Url?, max_redirects: Redirects, limit: Limit) -> Archive {
   address = Address.of(url else fail BadAddress {}) else fail BadAddress {}
-  destination = address.site.destination() else fail BadAddress {}
   turns = Turns.open(state_folder(), address.origin.host, limit)
-  Archive.new(archive_name(destination), address, max_redirects, limit, turns)
+  Archive.new(archive_name(address), address, max_redirects, limit, turns)
 }
 
 fn warn_of_left_over(unit: Unit, months: [YearMonth]) {

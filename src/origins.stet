@@ -4,7 +4,7 @@ import url
 import web
 
 // Archive.example and archive.example. are one host, as are ::1 and 0:0::1.
-pub fn canonical_host(host: Str) -> Text {
+fn canonical_host(host: Str) -> Text {
   name = host.trim_suffix(".")
   if addr.parse(name) is some(address) { "{address.unmapped()}" } else { name.lower_ascii() }
 }
@@ -30,7 +30,8 @@ pub fn origin_of(address: url.Parts) -> Origin? {
 pub type Address {
   pub readonly given: Url,
   pub readonly origin: Origin,
-  pub readonly site: web.Site,
+  pub readonly path_and_query: Text,
+  site: web.Site,
   root: web.Site,
 }
   claim @site.is_at(@given) and @root.is_at(@given)
@@ -46,7 +47,7 @@ pub fn Address.of(given: Url) -> Address? {
     port: Int(server.port),
   }
 
-  Address { given, origin, site, root }
+  Address { given, origin, path_and_query: server.path_and_query, site, root }
 }
 
 // Where a request goes: to a file below the user's address, or to the path and query that a

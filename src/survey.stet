@@ -1,12 +1,13 @@
 // Answers a researcher's question: fetches the tiles that it needs, and adds up each region's
 // cells.
 import time { YearMonth }
-import ./archive { Archive, TileName }
+import ./archive { Archive }
 import ./averages { Series }
 import ./baselines { Normal }
 import ./cache { Cache, CachedTile }
 import ./catalogs { Catalog, InvalidIndex }
 import ./fetches { fetch_index }
+import ./file_names { TileName, index_path }
 import ./means { Sum, Term }
 import ./periods { PartOfYear }
 import ./questions { Question }
@@ -19,7 +20,7 @@ import ./tiles { RegionColumns, Tile }
 pub data NotSupplied { file: Text, reason: Text }
 
 fn absent_month(variable: Str, month: Str) -> NotSupplied {
-  NotSupplied { file: "{variable}/index.json", reason: "the archive has no data for {month}" }
+  NotSupplied { file: index_path(variable), reason: "the archive has no data for {month}" }
 }
 
 // A month that's absent is noticed now, before any of the limit is spent on tiles.
@@ -30,7 +31,7 @@ fn read_catalog(edit source: Archive, variable: Str, months: [YearMonth]) -> Cat
 
   catalog = catalogs.parse(fetch_index(edit source, variable)) catch Unavailable { reason }
       | InvalidIndex { reason } {
-    fail NotSupplied { file: "{variable}/index.json", reason }
+    fail NotSupplied { file: index_path(variable), reason }
   }
 
   if months.first_where(month => not catalog.months.has(month)) is some(absent) {
@@ -145,7 +146,7 @@ fn sum_month(
 
     name = TileName { variable: question.variable, month, number }
     cached = kept.fetch(edit source, name, expected[number]) catch Unavailable { reason } {
-      fail NotSupplied { file: name.text(), reason }
+      fail NotSupplied { file: name.path(), reason }
     }
 
     add_tile(tile, cached, catalog.fill_value, question.regions, found, edit sums)
