@@ -9,7 +9,7 @@ import ./scripted_archive {
 
 with fake_net, Http = client.new_pool(quiet: true), Fs, Disk, FileInfo, FileControl = FakeDisk.new()
 
-test "a delay that can't be read is a whole period from status 400 up, and nothing below" {
+test "a delay that can't be read is a whole window from status 400 up, and nothing below" {
   status = each(200, 206, 302, 399, 400, 404, 408, 429, 500, 503, 599)
   value = each("soon", "", ",", "-1", "6 6", "~", "soon, later", "Thu, 07 Jan 2027 15:00:00 PST")
   first = garble(reply(status, ["retry-after: {value}"], "index"))

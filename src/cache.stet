@@ -11,14 +11,14 @@ import ./blocks { Blocks, ByteRange }
 import ./downloads { Download }
 import ./fetches { fetch_missing }
 import ./file_names { TileName }
-import ./links { Top }
+import ./links { CacheRoot }
 import ./locks
 import ./tile_files { check_blocks, copy_blocks, was_written, write_block }
 
 // One variable's tiles. Someone else may share the folder, and mustn't change a tile between its
-// check and its use, so they're kept out for as long as this exists. The folders are below `top`.
+// check and its use, so they're kept out for as long as this exists. The folders are below `root`.
 pub unique type Cache {
-  top: Top,
+  root: CacheRoot,
   own_folder: Text,
   other_folders: List<Text>,
   pub readonly variable: Text,
@@ -29,21 +29,21 @@ pub unique type Cache {
 // A link out of the cache stands where this archive's tiles belong.
 pub data LinkedOut { link: Text }
 
-fn refuse_exit(top: Top, path: Str) {
-  if top.find_exit(path) is some(link) { fail LinkedOut { link: link.display() } }
+fn refuse_link_out(root: CacheRoot, path: Str) {
+  if root.find_link_out(path) is some(link) { fail LinkedOut { link: link.display() } }
 }
 
 pub fn Cache.open(folder: Path, variable: Str, archive_name: Str) -> Cache {
   io.make_folders(folder)
-  top = Top.open(folder)
+  root = CacheRoot.open(folder)
   own_folder = "{variable}/{archive_name}"
-  refuse_exit(top, own_folder)
+  refuse_link_out(root, own_folder)
 
   // An earlier run may have made these folders, and then failed to sync them. `make_folders` syncs
   // an existing folder only if it's the last in the path, so each level gets a call of its own.
-  variable_folder = top.inside(variable)
+  variable_folder = root.inside(variable)
   io.make_folders(variable_folder)
-  io.make_folders(top.inside(own_folder))
+  io.make_folders(root.inside(own_folder))
   lock = locks.acquire("{variable_folder}/")
 
   // Earlier versions kept the months directly in the variable's folder, whatever the archive.
@@ -54,7 +54,7 @@ pub fn Cache.open(folder: Path, variable: Str, archive_name: Str) -> Cache {
     }
   }
 
-  Cache { top, own_folder, other_folders, variable, archive_name, lock }
+  Cache { root, own_folder, other_folders, variable, archive_name, lock }
 }
 
 // A tile whose every block has been verified. It borrows the lock, so it can't outlast it.
@@ -103,8 +103,8 @@ fn Cache.gather(self, name: TileName, expected: Blocks, file: io.File) -> List<B
     // A stray file such as .DS_Store, or a stray link, may be listed among the folders. A loop of
     // links is :invalid.
     path = name.path_in(folder)
-    if @top.find_exit(path) is not none { continue }
-    other = io.open(@top.inside(path)) catch e {
+    if @root.find_link_out(path) is not none { continue }
+    other = io.open(@root.inside(path)) catch e {
       if e.reason is :missing | :not_folder | :invalid { continue }
       fail e
     }
@@ -137,8 +137,8 @@ pub fn Cache.fetch(self, edit source: Archive, name: TileName, expected: Blocks)
   }
 
   // No other archive's tile is changed.
-  claim before io.open_to_write(path, _, _) { path == @top.inside(name.path_in(@own_folder)) }
-  claim before io.remove(path, _) { path == @top.inside(name.path_in(@own_folder)) }
+  claim before io.open_to_write(path, _, _) { path == @root.inside(name.path_in(@own_folder)) }
+  claim before io.remove(path, _) { path == @root.inside(name.path_in(@own_folder)) }
   claim before write_block(written, _, _, _) {
     any io.open_to_write returned opened { written.name == opened.name }
   }
@@ -148,9 +148,9 @@ pub fn Cache.fetch(self, edit source: Archive, name: TileName, expected: Blocks)
   claim before io.File.resize(_, size) { size == expected.size }
 
   own_tile = name.path_in(@own_folder)
-  refuse_exit(@top, own_tile)
-  io.make_folders(@top.inside(name.month_in(@own_folder)))
-  path = @top.inside(own_tile)
+  refuse_link_out(@root, own_tile)
+  io.make_folders(@root.inside(name.month_in(@own_folder)))
+  path = @root.inside(own_tile)
   file = io.open_to_write(path)
   if file.size() > expected.size { file.resize(expected.size) }
 

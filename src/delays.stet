@@ -54,7 +54,7 @@ pub fn requested_pause(response: web.Response, limit: Limit, now: Moment) -> Dur
     }
   }
 
-  // A throttle, or any refusal that asks for a delay, gets one that it names or a whole period.
+  // A throttle, or any refusal that asks for a delay, gets one that it names or a whole window.
   claim if response.status == 429
       or (response.status >= 400 and response.headers.has("retry-after")) {
     result is some(pause)

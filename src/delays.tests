@@ -35,7 +35,7 @@ test "a date is one delay in spite of its comma" {
   expect seconds_after(reply(503, headers, ""), three_seconds) == 5
 }
 
-test "a delay that can't be read is a whole period on a refusal, and nothing on a success" {
+test "a delay that can't be read is a whole window on a refusal, and nothing on a success" {
   expect seconds_after(reply(503, ["retry-after: soon"], ""), three_seconds) == 3
 
   replies = [reply(206, ["retry-after: soon"], "index"), ok()]

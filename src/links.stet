@@ -8,12 +8,14 @@ import system
 const max_links = 40
 
 // The cache's own folder, which may be a link itself.
-pub unique type Top { path: Path, folder: io.Folder }
+pub unique type CacheRoot { path: Path, folder: io.Folder }
 
-pub fn Top.open(path: Path) -> Top { Top { path, folder: io.Folder.open_to_read(path) } }
+pub fn CacheRoot.open(path: Path) -> CacheRoot {
+  CacheRoot { path, folder: io.Folder.open_to_read(path) }
+}
 
 // A link on the way to the result may lead anywhere in the cache.
-pub fn Top.inside(self, path: Str) -> Path {
+pub fn CacheRoot.inside(self, path: Str) -> Path {
   @path.inside(path) else panic("a path in the cache has only plain names")
 }
 
@@ -23,17 +25,18 @@ fn names_in(path: Str) -> List<Text> {
 
 // Returns the part of an absolute path that's below the cache. Nothing outside can be looked at, so
 // the cache is known only by its real path, and by the one that the user's shell would give.
-fn Top.below(self, path: Str) -> List<Text>? {
+fn CacheRoot.below(self, path: Str) -> List<Text>? {
   var given = @path.display()
   if not given.starts_with("/") and Env.get("PWD") is some(here) { given = "{here}/{given}" }
 
   names = names_in(path)
-  tops = [io.real_path(@path), given].filter(top => top.starts_with("/")).map(top => names_in(top))
-  top = try tops.first_where(top => names.first_items(top.size) == top)
-  copy names[top.size..]
+  roots =
+    [io.real_path(@path), given].filter(root => root.starts_with("/")).map(root => names_in(root))
+  root = try roots.first_where(root => names.first_items(root.size) == root)
+  copy names[root.size..]
 }
 
-fn Top.leads_out(self, names: [Text]) -> Bool {
+fn CacheRoot.leads_out(self, names: [Text]) -> Bool {
   var walked = List<Text>(), ahead = names.reversed(), links = 0
   while links <= max_links and ahead.pop() is some(name) {
     if name == ".." {
@@ -62,7 +65,7 @@ fn Top.leads_out(self, names: [Text]) -> Bool {
 }
 
 // Returns the link on the way to `path` that leads out of the cache, if there's one.
-pub fn Top.find_exit(self, path: Str) -> Path? {
+pub fn CacheRoot.find_link_out(self, path: Str) -> Path? {
   // Few paths have any link, and this one call shows that.
   has_link = (@folder.stat(path)?.kind is some(:link)) catch io.Error { reason: :link, .. } { true }
   if not has_link { return none }

@@ -10,7 +10,7 @@ import ./baselines { Baseline }
 import ./cache { LinkedOut }
 import ./file_names { archive_name }
 import ./origins { Address }
-import ./pace { Limit, Period, Requests }
+import ./pace { Limit, Requests, WindowLength }
 import ./periods { Unit }
 import ./questions { Question }
 import ./redirects { Redirects }
@@ -39,7 +39,7 @@ fn is_variable(name: Str) -> Bool {
 data Options {
   archive: cli.Setting,      // the archive's address
   limit: Requests,           // the most requests that the archive allows in one period
-  per: Period,               // the length of that period, such as 90s, 1m or 24h
+  per: WindowLength,         // the length of that period, such as 90s, 1m or 24h
   variable: Variable,        // the archive's name for the variable, such as t2m
   from: YearMonth,           // the first month
   to: YearMonth,             // the last month

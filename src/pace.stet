@@ -5,9 +5,9 @@ import time
 
 // These are the bounds of `rate_limit`, less some room for the margin.
 pub type Requests = Int where 1 <= it <= 0x7fff_ffff
-pub type Period = Duration where 1ms <= it <= 8760h
+pub type WindowLength = Duration where 1ms <= it <= 8760h
 
-pub data Limit { requests: Requests, per: Period }
+pub data Limit { requests: Requests, per: WindowLength }
 
 // How long a request is counted. The margin allows for the archive's clock being coarse or slow.
 pub fn Limit.counted_for(self) -> Duration { @per + min(@per / 10, 1s) }
@@ -42,7 +42,7 @@ pub type Pace {
     }
   }
 
-// How many of these times are in the period that ends at `now`, counting both of its ends.
+// How many of these times are in the window that ends at `now`, counting both of its ends.
 spec fn recent_count(times: [MonotonicTime], per: Duration, now: MonotonicTime) -> Int {
   times.count(made => now - made <= per)
 }

@@ -3,7 +3,7 @@ const two_a_minute = Limit { requests: 2, per: 1m }
 // A real archive allows something like this. It's more than the window tracks one by one.
 pub const daily_limit = Limit { requests: 10_000, per: 24h }
 
-// The most requests in any period of length `per`, counting both of its ends.
+// The most requests in any window of length `per`, counting both of its ends.
 pub fn busiest_window(times: [Duration], per: Duration) -> Int {
   times.map(start => times.count(time => start <= time <= start + per)).max() else 0
 }

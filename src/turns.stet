@@ -79,7 +79,7 @@ pub fn Turns.begin(edit self) {
 
   claim identical(@pace, old @pace) and @file == old @file
 
-  // This request is saved, along with every earlier one that's still within the period of this run
+  // This request is saved, along with every earlier one that's still within the window of this run
   // or of any before it.
   claim @history.kept_for >= old @history.kept_for
   claim if succeeds {

@@ -1,6 +1,6 @@
 import sim
 import system { FakeDisk }
-import ./pace { Period }
+import ./pace { WindowLength }
 
 with Fs, Disk, FileInfo, FileControl = FakeDisk.new()
 
@@ -107,7 +107,7 @@ test "the history keeps a whole day's requests, from one run to the next" {
   expect hours_waited == [0, 0, 4]
 }
 
-test "a run with a shorter period doesn't erase the requests that a longer one still counts" {
+test "a run with a shorter window doesn't erase the requests that a longer one still counts" {
   (hourly, start) = (Limit { requests: 3, per: 1h }, Clock.monotonic())
   for _ in 0..3 { make_request(takes: 0s, limit: hourly) }
 
@@ -128,24 +128,24 @@ test "archives on one host each get no more than their limit, however their runs
   requests: [FewRequests; 3],
   runs: [Run; 12],
 ) {
-  periods: List<Period> = [1m, 10m, 1h]
+  windows: List<WindowLength> = [1m, 10m, 1h]
   var times = List.filled(3, List<Duration>()), start = Clock.monotonic()
   for run in runs {
     _ = tasks.sleep(1m * run.minutes_idle)
     at = run.archive - 1
-    var turns = open_turns(limit: Limit { requests: requests[at], per: periods[at] })
+    var turns = open_turns(limit: Limit { requests: requests[at], per: windows[at] })
     turns.begin()
     times[at].push(Clock.monotonic() - start)
     if not run.is_killed { turns.finish(none) }
   }
 
-  for at, period in periods {
-    expect pace.busiest_window(times[at], period) <= requests[at]
+  for at, window in windows {
+    expect pace.busiest_window(times[at], window) <= requests[at]
   }
 }
 
 test "runs that start together take turns, in whatever order" {
-  // The period is short, since a run that waits for the lock keeps trying it.
+  // The window is short, since a run that waits for the lock keeps trying it.
   (limit, start) = (Limit { requests: 1, per: 20ms }, Clock.monotonic())
   times = simulate(only: [], () => tasks.map_index(3, _ => {
     var turns = Turns.open("state", "archive", limit)
