@@ -14,7 +14,7 @@ import ./questions { Question }
 import ./regions { Region }
 import ./report { Row }
 import ./retries { Unavailable }
-import ./tiles { RegionColumns, Tile }
+import ./tiles { ColumnsByRegion, Tile }
 
 // Says which file the archive couldn't supply, and why.
 pub data NotSupplied { file: Text, reason: Text }
@@ -58,11 +58,11 @@ fn add_tile(
   cached: CachedTile,
   fill_value: F32,
   regions: [Region],
-  found: RegionColumns,
+  by_region: ColumnsByRegion,
   edit sums: List<Sum>,
 ) {
   require sums.size == regions.size
-  proved require tiles.are_columns(found, tile.longitudes, regions)
+  proved require tiles.has_expected_columns(by_region, tile.longitudes, regions)
 
   claim sums.size == regions.size
   claim every contents: List<List<u8>> {
@@ -73,11 +73,11 @@ fn add_tile(
     }
   }
 
-  for at, columns in found {
+  for at, columns in by_region {
     invariant every contents: List<List<u8>> {
       if cache.holds(contents) and contents.get(cached.number) is some(bytes) {
         every other, region in regions {
-          if found.has(other) and not _rest.has(other) {
+          if by_region.has(other) and not _rest.has(other) {
             identical(
               sums[other].terms,
               (old sums)[other].terms + tile.terms(region, fill_value, bytes),
@@ -99,11 +99,11 @@ fn sum_month(
   kept: Cache,
   catalog: Catalog,
   question: Question,
-  columns: [Frozen<RegionColumns>],
+  by_tile: [Frozen<ColumnsByRegion>],
   month: YearMonth,
 ) -> List<Sum> {
-  proved require columns.size == catalog.tiles.size and every number, tile in catalog.tiles {
-    tiles.are_columns(columns[number].value, tile.longitudes, question.regions)
+  proved require by_tile.size == catalog.tiles.size and every number, tile in catalog.tiles {
+    tiles.has_expected_columns(by_tile[number].value, tile.longitudes, question.regions)
   }
 
   claim if succeeds { result.size == question.regions.size }
@@ -141,15 +141,15 @@ fn sum_month(
       }
     }
 
-    found = columns[number].value
-    if not found.any((at, _) => tile.has_row_in(question.regions[at])) { continue }
+    by_region = by_tile[number].value
+    if not by_region.any((at, _) => tile.has_row_in(question.regions[at])) { continue }
 
     name = TileName { variable: question.variable, month, number }
     cached = kept.fetch(edit source, name, expected[number]) catch Unavailable { reason } {
       fail NotSupplied { file: name.path(), reason }
     }
 
-    add_tile(tile, cached, catalog.fill_value, question.regions, found, edit sums)
+    add_tile(tile, cached, catalog.fill_value, question.regions, by_region, edit sums)
   }
 
   sums
@@ -235,13 +235,13 @@ pub fn answer(edit source: Archive, folder: Path, question: Question) -> List<Ro
   months = question.months()
   kept = Cache.open(folder, question.variable, source.name)
   catalog = read_catalog(edit source, question.variable, months)
-  columns = tiles.find_columns(catalog.tiles, question.regions)
+  by_tile = tiles.columns_by_tile(catalog.tiles, question.regions)
   var sums = List<List<Sum>>()
   for index, month in months {
     invariant sums.size == index
     invariant every done in 0..index { was_summed(months[done], sums[done]) }
 
-    sums.push(sum_month(edit source, kept, catalog, question, columns, month))
+    sums.push(sum_month(edit source, kept, catalog, question, by_tile, month))
   }
 
   to_rows(question, months, sums)

@@ -64,12 +64,13 @@ spec fn is_column_in(longitudes: [Longitude], column: Int, region: Region) -> Bo
   longitudes.get(column) is some(longitude) and region.has_longitude(longitude)
 }
 
-spec fn columns_of(longitudes: [Longitude], region: Region) -> [Int] {
+// What the claims take a region's columns to be. `columns_in_region` is the code that finds them.
+spec fn expected_columns(longitudes: [Longitude], region: Region) -> [Int] {
   range_list(0, longitudes.size).filter(column => is_column_in(longitudes, column, region))
 }
 
-fn columns_in(longitudes: [Longitude], region: Region) -> List<Size> {
-  claim result == columns_of(longitudes, region)
+fn columns_in_region(longitudes: [Longitude], region: Region) -> List<Size> {
+  claim result == expected_columns(longitudes, region)
 
   var columns = List<Size>()
   for column, longitude in longitudes {
@@ -80,49 +81,59 @@ fn columns_in(longitudes: [Longitude], region: Region) -> List<Size> {
 }
 
 // The columns that each region has in a tile, by the region's position. One with none is left out.
-pub type RegionColumns = Map<Size, List<Size>>
+pub type ColumnsByRegion = Map<Size, List<Size>>
 
-pub spec fn are_columns(found: RegionColumns, longitudes: [Longitude], regions: [Region]) -> Bool {
-  (every at, columns in found {
-    at < regions.size and columns == columns_of(longitudes, regions[at])
+pub spec fn has_expected_columns(
+  by_region: ColumnsByRegion,
+  longitudes: [Longitude],
+  regions: [Region],
+) -> Bool {
+  (every at, columns in by_region {
+    at < regions.size and columns == expected_columns(longitudes, regions[at])
   })
     and every at, region in regions {
-      found.has(at) == any longitude in longitudes { region.has_longitude(longitude) }
+      by_region.has(at) == any longitude in longitudes { region.has_longitude(longitude) }
     }
 }
 
-fn region_columns(longitudes: [Longitude], regions: [Region]) -> RegionColumns {
-  claim are_columns(result, longitudes, regions)
+fn columns_by_region(longitudes: [Longitude], regions: [Region]) -> ColumnsByRegion {
+  claim has_expected_columns(result, longitudes, regions)
 
-  var found = RegionColumns()
+  var by_region = ColumnsByRegion()
   for at, region in regions {
-    columns = columns_in(longitudes, region)
-    if not columns.is_empty() { found[at] = columns }
+    columns = columns_in_region(longitudes, region)
+    if not columns.is_empty() { by_region[at] = columns }
   }
 
-  found
+  by_region
 }
 
 // Returns the regions' columns in each tile. Tiles that lie above one another share them, so the
 // search is made once for the width of the grid, however many bands it's cut into.
-pub fn find_columns(grid: [Tile], regions: [Region]) -> List<Frozen<RegionColumns>> {
+pub fn columns_by_tile(grid: [Tile], regions: [Region]) -> List<Frozen<ColumnsByRegion>> {
   claim result.size == grid.size
-  claim every number, tile in grid { are_columns(result[number].value, tile.longitudes, regions) }
+  claim every number, tile in grid {
+    has_expected_columns(result[number].value, tile.longitudes, regions)
+  }
 
-  var known = Map<List<Longitude>, Frozen<RegionColumns>>(), found = List<Frozen<RegionColumns>>()
+  var known = Map<List<Longitude>, Frozen<ColumnsByRegion>>()
+  var by_tile = List<Frozen<ColumnsByRegion>>()
   for number, tile in grid {
-    invariant every longitudes, columns in known { are_columns(columns.value, longitudes, regions) }
-    invariant found.size == number
-    invariant every done in 0..number {
-      are_columns(found[done].value, grid[done].longitudes, regions)
+    invariant every longitudes, by_region in known {
+      has_expected_columns(by_region.value, longitudes, regions)
     }
 
-    found.push(known.get_or_insert_by(tile.longitudes, () => {
-      Frozen.of(region_columns(tile.longitudes, regions))
+    invariant by_tile.size == number
+    invariant every done in 0..number {
+      has_expected_columns(by_tile[done].value, grid[done].longitudes, regions)
+    }
+
+    by_tile.push(known.get_or_insert_by(tile.longitudes, () => {
+      Frozen.of(columns_by_region(tile.longitudes, regions))
     }))
   }
 
-  found
+  by_tile
 }
 
 spec fn column_terms(cells: [u8], columns: [Int], fill_value: F32, weight: F64) -> [Term] {
@@ -148,7 +159,7 @@ pub fn Tile.add_cells(
   edit sum: Sum,
   cached: CachedTile,
 ) {
-  proved require columns == columns_of(@longitudes, region)
+  proved require columns == expected_columns(@longitudes, region)
 
   claim every contents: List<List<u8>> {
     if succeeds and cache.holds(contents) and contents.get(cached.number) is some(bytes) {

@@ -15,7 +15,7 @@ fn region(text: Str) -> Region { Region.read(text) else panic("that's a region")
 fn sum_in(box: Str) -> Sum {
   bytes = encode_cells([40.0, 1000.0, -1.0, 4.0, 2000.0, 16.0])
   var sum = Sum.new()
-  columns = columns_in(sample().longitudes, region(box))
+  columns = columns_in_region(sample().longitudes, region(box))
   cache.with_cached(
     bytes,
     cached => sample().add_cells(region(box), columns, -1.0, edit sum, cached),
@@ -27,8 +27,8 @@ test "a region has a tile's rows and columns only if their centers are in it" {
   regions = ["a=60,70,-120,-110", "b=1,59,0,360", "c=-90,90,1,119"].map(text => region(text))
   expect regions.map(box => sample().has_row_in(box)) == [true, false, true]
 
-  found = region_columns(sample().longitudes, regions)
-  expect found.keys() == [0, 1] and found.values() == [[2], [0, 1, 2]]
+  by_region = columns_by_region(sample().longitudes, regions)
+  expect by_region.keys() == [0, 1] and by_region.values() == [[2], [0, 1, 2]]
 }
 
 test "only the region's cells are added, each at its row's weight" {

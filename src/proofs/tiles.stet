@@ -40,7 +40,7 @@ proof fn columns_make_row(
 ) {
   require 0 <= row < tile.latitudes.size and region.has_latitude(tile.latitudes[row])
   require tile.has_row(bytes, row, cells)
-  require columns == columns_of(tile.longitudes, region)
+  require columns == expected_columns(tile.longitudes, region)
 
   claim identical(
     column_terms(cells, columns, fill_value, means.weight_at(tile.latitudes[row])),
