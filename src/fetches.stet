@@ -70,6 +70,15 @@ fn open_range(edit source: Archive, tile: TileName, range: ByteRange) -> Transfe
 
 // Writes each block as soon as it's whole, so an interruption loses at most one.
 fn receive_blocks(take transfer: Transfer, edit download: Download, file: io.File) -> Ending {
+  claim if succeeds {
+    (result is :wrong_block) == Download.receive returned :damaged
+  }
+
+  // Only a wrong block loses ground.
+  claim if succeeds and result is not :wrong_block {
+    download.position() > (old download).position() or identical(download, old download)
+  }
+
   while not download.is_complete() {
     has_piece = transfer.advance() catch Setback(setback) { return :broken(setback) }
     if not has_piece { break }
