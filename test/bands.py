@@ -9,6 +9,7 @@ import resource
 import shutil
 import subprocess
 
+import archive_server
 import demo_archive
 from demo_archive import LATITUDES, LONGITUDES, checksums_of, row_of
 
@@ -18,7 +19,7 @@ ROWS = [row_of("2020-01", latitude).tobytes() for latitude in LATITUDES]
 index = dict(demo_archive.INDEX)
 
 
-class Archive(demo_archive.Archive):
+class Archive(archive_server.Handler):
     def do_GET(self):
         assert self.path == "/t2m/index.json", "every tile is in the cache"
         self.reply(200, {}, json.dumps(index).encode())
@@ -66,7 +67,7 @@ def expect_quick(regions, months, shapes):
         assert table == expected and seconds < 3 * (globe + in_large_tiles), shape
 
 
-demo_archive.start(int(os.environ["PORT"]), Archive)
+archive_server.start(Archive, int(os.environ["PORT"]))
 os.environ["XDG_STATE_HOME"] = os.path.abspath("state")
 MONTHS = [f"{year}-{month:02}" for year in (1991, 1992) for month in range(1, 13)]
 expect_quick(BOXES, MONTHS, [(10, 1440), (1, 1440)])

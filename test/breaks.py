@@ -3,14 +3,14 @@
 import os
 import pathlib
 
-import demo_archive
+import archive_server
 import small_archive
 
 TILE = small_archive.tile_of(range(260_000))
 ranges = []
 
 
-class Archive(demo_archive.Archive):
+class Archive(archive_server.Handler):
     def do_GET(self):
         if self.path.endswith("index.json"):
             return self.reply(200, {}, small_archive.index_of(TILE))
@@ -22,7 +22,7 @@ class Archive(demo_archive.Archive):
         self.wfile.write(body[:100_000] if ranges else body)
 
 
-demo_archive.start(int(os.environ["PORT"]), Archive)
+archive_server.start(Archive, int(os.environ["PORT"]))
 run = small_archive.run(os.environ["URL"])
 assert run.stdout == small_archive.table_of("129999.5,260000"), run
 assert ranges == [f"bytes={first}-1039999" for first in range(0, 1_040_000, 100_000)], ranges

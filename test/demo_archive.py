@@ -5,12 +5,12 @@
 import array
 import functools
 import hashlib
-import http.server
 import json
 import math
 import sys
-import threading
 import time
+
+import archive_server
 
 LATITUDES = [90 - row / 4 for row in range(721)]
 LONGITUDES = [column / 4 for column in range(1440)]
@@ -58,7 +58,7 @@ INDEX = {
 }
 
 
-class Archive(http.server.BaseHTTPRequestHandler):
+class Archive(archive_server.Handler):
     def do_GET(self):
         match self.path.split("/"):
             case ["", "t2m", "index.json"]:
@@ -71,26 +71,8 @@ class Archive(http.server.BaseHTTPRequestHandler):
             case _:
                 self.reply(404, {}, b"")
 
-    def reply(self, status, headers, body):
-        self.send_response(status)
-        for name, value in {**headers, "Content-Length": len(body)}.items():
-            self.send_header(name, value)
-        self.end_headers()
-        self.send_body(body)
-
-    def send_body(self, body):
-        self.wfile.write(body)
-
-    def log_message(self, *_):
-        pass
-
-
-def start(port, handler=Archive):
-    server = http.server.ThreadingHTTPServer(("127.0.0.1", port), handler)
-    threading.Thread(target=server.serve_forever, daemon=True).start()
-
 
 if __name__ == "__main__":
-    start(int(sys.argv[1]))
+    archive_server.start(Archive, int(sys.argv[1]))
     print("ready", flush=True)
     time.sleep(600)

@@ -1,15 +1,14 @@
 #!/usr/bin/env python3
 # Runs the built program over real TLS, against an archive whose replies have no Content-Length.
 # Python's server closes each connection without close_notify, which has to make no difference.
-import http.server
 import itertools
 import os
 import shutil
 import ssl
 import subprocess
-import threading
 import time
 
+import archive_server
 import small_archive
 
 NEW_KEY = "openssl req -x509 -newkey ec -pkeyopt ec_paramgen_curve:P-256 -nodes -days 2"
@@ -29,7 +28,7 @@ paths, times = [], []
 odd_replies = {}  # the status and the body of the next reply for a file
 
 
-class Archive(http.server.BaseHTTPRequestHandler):
+class Archive(archive_server.Handler):
     """Sends /latest on to /v2, with a delay for the index."""
 
     def do_GET(self):
@@ -54,9 +53,6 @@ class Archive(http.server.BaseHTTPRequestHandler):
         self.end_headers()
         self.wfile.write(body)
 
-    def log_message(self, *_):
-        pass
-
 
 def run(scheme, release):
     """Returns the exit code, the table and the paths that were requested, starting with no cache."""
@@ -69,11 +65,8 @@ def run(scheme, release):
 
 context = ssl.SSLContext(ssl.PROTOCOL_TLS_SERVER)
 context.load_cert_chain("server.pem", "server.key")
-for port in HTTPS, HTTP:
-    server = http.server.ThreadingHTTPServer(("127.0.0.1", port), Archive)
-    if port == HTTPS:
-        server.socket = context.wrap_socket(server.socket, server_side=True)
-    threading.Thread(target=server.serve_forever, daemon=True).start()
+archive_server.start(Archive, HTTPS, context)
+archive_server.start(Archive, HTTP)
 
 table = small_archive.table_of("2,2")
 moves = [f"/{release}/{file}" for file in [INDEX_FILE, TILE_FILE] for release in ["latest", "v2"]]

@@ -7,14 +7,14 @@ import os
 import pathlib
 import tempfile
 
-import demo_archive
+import archive_server
 import small_archive
 
 TILE = small_archive.tile_of([1, 3])
 tiles_sent = []
 
 
-class Archive(demo_archive.Archive):
+class Archive(archive_server.Handler):
     def do_GET(self):
         if self.path.endswith("index.json"):
             return self.reply(200, {}, small_archive.index_of(TILE))
@@ -79,7 +79,7 @@ def run(given, is_linked, place, rest, target):
 
 
 START = os.getcwd()
-demo_archive.start(int(os.environ["PORT"]), Archive)
+archive_server.start(Archive, int(os.environ["PORT"]))
 CACHES = [("tiles", False), ("./tiles", True), ("HERE/tiles", True)]
 for cache, (place, rest), leads in itertools.product(CACHES, STRAY_PLACES + OWN_PLACES, TARGETS):
     is_own = (place, rest) in OWN_PLACES

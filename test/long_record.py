@@ -12,7 +12,7 @@ import struct
 import subprocess
 from fractions import Fraction
 
-import demo_archive
+import archive_server
 
 YEARS, BASELINE, REGIONS, FILL_VALUE = range(1899, 2027), range(1991, 2021), 40, -9999
 MONTHS = [(year, month) for year in YEARS for month in range(1, 13)]
@@ -46,7 +46,7 @@ INDEX = {
 requested = []
 
 
-class Archive(demo_archive.Archive):
+class Archive(archive_server.Handler):
     def do_GET(self):
         name = self.path.split("/")[2]
         requested.append(name)
@@ -78,7 +78,7 @@ def shows(text, figure):
     return text == "" if figure is None else math.isclose(float(text), figure, rel_tol=2e-7)
 
 
-demo_archive.start(int(os.environ["PORT"]), Archive)
+archive_server.start(Archive, int(os.environ["PORT"]))
 os.environ["XDG_STATE_HOME"] = os.path.abspath("state")
 command = [os.environ["PROGRAM"], "--archive", os.environ["URL"], "--limit", "1000", "--per", "1ms"]
 command += ["--variable", "t2m", "--from", "1899-12", "--to", "2026-12", "--baseline", "1991-2020"]

@@ -7,6 +7,7 @@ import shlex
 import subprocess
 import textwrap
 
+import archive_server
 import demo_archive
 
 readme = (pathlib.Path(__file__).parent.parent / "README.md").read_text()
@@ -14,7 +15,7 @@ blocks = [textwrap.dedent(block) for block in re.findall(r"(?:^    .*\n)+", read
 examples = [pair for pair in zip(blocks, blocks[1:]) if pair[0].startswith("tmp/main")]
 assert len(examples) == 2, examples
 
-demo_archive.start(int(os.environ["PORT"]))
+archive_server.start(demo_archive.Archive, int(os.environ["PORT"]))
 os.environ["XDG_STATE_HOME"] = os.path.abspath("state")
 for line, table in examples:
     words = shlex.split(line.replace("\\\n", "").replace("http://127.0.0.1:8000", os.environ["URL"]))

@@ -5,6 +5,7 @@ import os
 import socket
 import subprocess
 
+import archive_server
 import demo_archive
 
 URL = os.environ["URL"]
@@ -45,7 +46,7 @@ def run(path, *options):
     return ended
 
 
-demo_archive.start(int(os.environ["PORT"]), Archive)
+archive_server.start(Archive, int(os.environ["PORT"]))
 os.environ["XDG_STATE_HOME"] = os.path.abspath("state")
 
 direct = run("/0", "--cache", "direct")

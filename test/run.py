@@ -10,6 +10,7 @@ import subprocess
 import threading
 import time
 
+import archive_server
 import demo_archive
 from demo_archive import BLOCK_SIZE, LATITUDES, LONGITUDES, YEAR_2020, row_of, tile_of
 
@@ -60,7 +61,7 @@ def plain_mean(month, south, north, west, east):
     return (weighted / weights if count else None), count
 
 
-demo_archive.start(int(os.environ["PORT"]), Archive)
+archive_server.start(Archive, int(os.environ["PORT"]))
 os.environ["XDG_STATE_HOME"] = os.path.abspath("state")
 command = [os.environ["PROGRAM"], "--archive", os.environ["URL"], "--limit", str(LIMIT), "--per", "1s"]
 command += ["--variable", "t2m", "--from", "2020-01", "--to", "2020-12"]
