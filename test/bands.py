@@ -1,16 +1,15 @@
 #!/usr/bin/env python3
 # Runs the built program on the globe's 2,592 boxes of 5 degrees, with the quarter-degree grid cut into
 # tiles in several ways, all of them cached. It's timed by CPU, so that other work doesn't disturb it.
-import hashlib
 import json
 import os
 import pathlib
 import resource
 import shutil
-import subprocess
 
 import archive_server
 import demo_archive
+import program
 from demo_archive import LATITUDES, LONGITUDES, checksums_of, row_of
 
 GLOBE = ["globe=-90,90,0,360"]
@@ -34,10 +33,8 @@ def fill_cache(height, width, months):
     checksums = [checksums_of(tile) for tile in tiles]
     index.update(tile_rows=height, tile_columns=width, months={month: checksums for month in months})
 
-    address = os.environ["URL"].removeprefix("http://")
-    name = f"{address.replace(':', '_')}_{hashlib.sha256(address.encode()).hexdigest()[:16]}"
     shutil.rmtree("tiles", ignore_errors=True)
-    first, *others = [pathlib.Path("tiles/t2m", name, month) for month in months]
+    first, *others = [pathlib.Path("tiles", program.ARCHIVE_FOLDER, month) for month in months]
     first.mkdir(parents=True)
     for number, tile in enumerate(tiles):
         (first / f"{number}.f32").write_bytes(tile)
@@ -47,11 +44,8 @@ def fill_cache(height, width, months):
 
 def run(regions, months):
     """Returns the table, and the seconds of CPU that it took."""
-    command = [os.environ["PROGRAM"], "--archive", os.environ["URL"], "--limit", "1000", "--per", "1s"]
-    command += ["--variable", "t2m", "--from", months[0], "--to", months[-1]]
-    command += [f"--region={region}" for region in regions]
     before = sum(resource.getrusage(resource.RUSAGE_CHILDREN)[:2])
-    table = subprocess.run(command, check=True, stdout=subprocess.PIPE, timeout=300).stdout
+    table = program.table(program.arguments(regions, first=months[0], last=months[-1]), timeout=300)
     return table, sum(resource.getrusage(resource.RUSAGE_CHILDREN)[:2]) - before
 
 
@@ -67,8 +61,7 @@ def expect_quick(regions, months, shapes):
         assert table == expected and seconds < 3 * (globe + in_large_tiles), shape
 
 
-archive_server.start(Archive, int(os.environ["PORT"]))
-os.environ["XDG_STATE_HOME"] = os.path.abspath("state")
+archive_server.start(Archive, program.PORT)
 MONTHS = [f"{year}-{month:02}" for year in (1991, 1992) for month in range(1, 13)]
 expect_quick(BOXES, MONTHS, [(10, 1440), (1, 1440)])
 

@@ -1,9 +1,9 @@
 #!/usr/bin/env python3
 # Runs the built program over a real socket, on a block of a megabyte whose connection keeps breaking.
-import os
 import pathlib
 
 import archive_server
+import program
 import small_archive
 
 TILE = small_archive.tile_of(range(260_000))
@@ -22,8 +22,8 @@ class Archive(archive_server.Handler):
         self.wfile.write(body[:100_000] if ranges else body)
 
 
-archive_server.start(Archive, int(os.environ["PORT"]))
-run = small_archive.run(os.environ["URL"])
+archive_server.start(Archive, program.PORT)
+run = program.run(program.arguments(small_archive.ALL_CELLS))
 assert run.stdout == small_archive.table_of("129999.5,260000"), run
 assert ranges == [f"bytes={first}-1039999" for first in range(0, 1_040_000, 100_000)], ranges
 assert [path.read_bytes() for path in pathlib.Path("tiles").rglob("*.f32")] == [TILE]

@@ -9,6 +9,7 @@ import subprocess
 import time
 
 import archive_server
+import program
 import small_archive
 
 NEW_KEY = "openssl req -x509 -newkey ec -pkeyopt ec_paramgen_curve:P-256 -nodes -days 2"
@@ -23,7 +24,7 @@ os.environ["SSL_CERT_FILE"] = os.path.abspath("authority.pem")
 INDEX_FILE, TILE_FILE = "t2m/index.json", "t2m/2020-01/0.f32"
 TILE = small_archive.tile_of([1, 3])
 INDEX = small_archive.index_of(TILE)
-HTTPS, HTTP = int(os.environ["PORT"]), int(os.environ["PORT"]) + 1
+HTTPS, HTTP = program.PORT, program.PORT + 1
 paths, times = [], []
 odd_replies = {}  # the status and the body of the next reply for a file
 
@@ -59,7 +60,8 @@ def run(scheme, release):
     paths.clear()
     times.clear()
     shutil.rmtree("tiles", ignore_errors=True)
-    ended = small_archive.run(f"{scheme}://localhost:{HTTPS if scheme == 'https' else HTTP}/{release}")
+    address = f"{scheme}://localhost:{HTTPS if scheme == 'https' else HTTP}/{release}"
+    ended = program.run(program.arguments(small_archive.ALL_CELLS, archive=address))
     return ended.returncode, ended.stdout, list(paths)
 
 

@@ -1,13 +1,13 @@
 #!/usr/bin/env python3
 # Runs the built program with each kind of link at each place in the cache that it looks at. Only the
 # built program has the runtime's advice to programmers, which it prints if a link out is ever tried.
-import hashlib
 import itertools
 import os
 import pathlib
 import tempfile
 
 import archive_server
+import program
 import small_archive
 
 TILE = small_archive.tile_of([1, 3])
@@ -22,17 +22,13 @@ class Archive(archive_server.Handler):
         self.reply(200, {}, TILE)
 
 
-address = os.environ["URL"].removeprefix("http://")
-OWN = f"t2m/{address.replace(':', '_')}_{hashlib.sha256(address.encode()).hexdigest()[:16]}"
-
-
 def places_in(folder, depth):
     """Returns the last few names on the way to the folder's tile, each with the rest of the way."""
     names = f"{folder}/2020-01/0.f32".split("/")
     return [("/".join(names[:at]), "/".join(names[at:])) for at in range(len(names), 0, -1)][:depth]
 
 
-OWN_PLACES = places_in(OWN, 4)
+OWN_PLACES = places_in(program.ARCHIVE_FOLDER, 4)
 STRAY_PLACES = places_in("t2m/other", 3) + places_in("t2m", 2)
 
 # UP leads from the link to the top of the cache, whose real path is REAL, and which the user calls GIVEN.
@@ -73,13 +69,13 @@ def run(given, is_linked, place, rest, target):
     os.symlink(target, link)
 
     tiles_sent.clear()
-    ended = small_archive.run(os.environ["URL"], "--cache", given)
+    ended = program.run(program.arguments(small_archive.ALL_CELLS, "--cache", given))
     assert "package.stet" not in ended.stderr and "any_links" not in ended.stderr, (place, target, ended)
     return ended
 
 
 START = os.getcwd()
-archive_server.start(Archive, int(os.environ["PORT"]))
+archive_server.start(Archive, program.PORT)
 CACHES = [("tiles", False), ("./tiles", True), ("HERE/tiles", True)]
 for cache, (place, rest), leads in itertools.product(CACHES, STRAY_PLACES + OWN_PLACES, TARGETS):
     is_own = (place, rest) in OWN_PLACES

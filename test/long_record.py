@@ -7,12 +7,11 @@ import functools
 import hashlib
 import json
 import math
-import os
 import struct
-import subprocess
 from fractions import Fraction
 
 import archive_server
+import program
 
 YEARS, BASELINE, REGIONS, FILL_VALUE = range(1899, 2027), range(1991, 2021), 40, -9999
 MONTHS = [(year, month) for year in YEARS for month in range(1, 13)]
@@ -78,16 +77,13 @@ def shows(text, figure):
     return text == "" if figure is None else math.isclose(float(text), figure, rel_tol=2e-7)
 
 
-archive_server.start(Archive, int(os.environ["PORT"]))
-os.environ["XDG_STATE_HOME"] = os.path.abspath("state")
-command = [os.environ["PROGRAM"], "--archive", os.environ["URL"], "--limit", "1000", "--per", "1ms"]
-command += ["--variable", "t2m", "--from", "1899-12", "--to", "2026-12", "--baseline", "1991-2020"]
-command += [f"--region={at}=0,0,{at},{at}" for at in range(REGIONS)]
+archive_server.start(Archive, program.PORT)
+boxes = [f"{at}=0,0,{at},{at}" for at in range(REGIONS)]
+words = program.arguments(boxes, "--baseline", "1991-2020", first="1899-12", last="2026-12", per="1ms")
 
 for unit, parts in PARTS.items():
-    run = subprocess.run([*command, "--by", unit], capture_output=True, text=True, timeout=300)
-    assert run.returncode == 0, run.stderr[-1000:]
-    header, *rows = csv.reader(run.stdout.splitlines())
+    table = program.table([*words, "--by", unit], timeout=300)
+    header, *rows = csv.reader(table.splitlines())
     assert header == ["region", unit, "mean", "cells", "baseline", "years", "anomaly"]
 
     periods = [(1899, "-12")] * (unit == "month") + [(year, part) for year in YEARS[1:] for part in parts]

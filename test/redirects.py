@@ -1,14 +1,13 @@
 #!/usr/bin/env python3
 # Runs the built program over a real socket, on a year of quarter-degree grids, with each file behind
 # the ten redirects that it allows at most.
-import os
 import socket
-import subprocess
 
 import archive_server
 import demo_archive
+import program
+from program import URL
 
-URL = os.environ["URL"]
 requests = []
 other = socket.create_server(("127.0.0.1", 0))
 other.setblocking(False)
@@ -38,16 +37,12 @@ def target_of(step, file):
 
 def run(path, *options):
     requests.clear()
-    command = [os.environ["PROGRAM"], "--archive", URL + path, "--limit", "1000", "--per", "1s"]
-    command += ["--variable", "t2m", "--from", "2020-01", "--to", "2020-12"]
-    command += ["--region", "globe=-90,90,0,360", *options]
-    ended = subprocess.run(command, capture_output=True, text=True, timeout=120)
+    ended = program.run(program.arguments(["globe=-90,90,0,360"], *options, archive=URL + path, last="2020-12"))
     assert "hush" not in ended.stderr, ended.stderr
     return ended
 
 
-archive_server.start(Archive, int(os.environ["PORT"]))
-os.environ["XDG_STATE_HOME"] = os.path.abspath("state")
+archive_server.start(Archive, program.PORT)
 
 direct = run("/0", "--cache", "direct")
 files = [target.removeprefix("/0/") for target in requests]

@@ -1,9 +1,9 @@
 """The files of an archive that has one tile, of one block, for 2020-01. Its cells are on the equator."""
 import hashlib
 import json
-import os
 import struct
-import subprocess
+
+ALL_CELLS = ["a=0,0,0,360"]
 
 
 def tile_of(cells):
@@ -24,13 +24,6 @@ def index_of(tile):
     return json.dumps(index).encode()
 
 
-def run(address, *options):
-    """Asks for the mean of all the cells."""
-    command = [os.environ["PROGRAM"], "--archive", address, "--limit", "1000", "--per", "1s"]
-    command += ["--variable", "t2m", "--from", "2020-01", "--to", "2020-01", "--region", "a=0,0,0,360"]
-    settings = {**os.environ, "XDG_STATE_HOME": os.path.abspath("state")}
-    return subprocess.run([*command, *options], env=settings, capture_output=True, text=True, timeout=150)
-
-
 def table_of(figures):
+    """The table for ALL_CELLS, given its mean and count."""
     return f"region,month,mean,cells\na,2020-01,{figures}\n"

@@ -2,16 +2,14 @@
 # Runs the built program over a real socket, on a year of quarter-degree grids. The first run is
 # killed in the middle of a tile, and the second is throttled.
 import csv
-import hashlib
 import math
-import os
 import pathlib
-import subprocess
 import threading
 import time
 
 import archive_server
 import demo_archive
+import program
 from demo_archive import BLOCK_SIZE, LATITUDES, LONGITUDES, YEAR_2020, row_of, tile_of
 
 LIMIT = 20  # requests a second
@@ -61,17 +59,12 @@ def plain_mean(month, south, north, west, east):
     return (weighted / weights if count else None), count
 
 
-archive_server.start(Archive, int(os.environ["PORT"]))
-os.environ["XDG_STATE_HOME"] = os.path.abspath("state")
-command = [os.environ["PROGRAM"], "--archive", os.environ["URL"], "--limit", str(LIMIT), "--per", "1s"]
-command += ["--variable", "t2m", "--from", "2020-01", "--to", "2020-12"]
-command += [f"--region={name}={','.join(map(str, box))}" for name, box in REGIONS.items()]
+archive_server.start(Archive, program.PORT)
+boxes = [f"{name}={','.join(map(str, box))}" for name, box in REGIONS.items()]
+words = program.arguments(boxes, last="2020-12", limit=LIMIT)
+folder = pathlib.Path("tiles", program.ARCHIVE_FOLDER)
 
-address = os.environ["URL"].removeprefix("http://")
-name = f"{address.replace(':', '_')}_{hashlib.sha256(address.encode()).hexdigest()[:16]}"
-folder = pathlib.Path("tiles/t2m", name)
-
-first = subprocess.Popen(command)
+first = program.start(words)
 try:
     partial, deadline = folder / "2020-01/1.f32", time.monotonic() + 60
     while not (partial.exists() and partial.stat().st_size == 3 * BLOCK_SIZE):
@@ -82,7 +75,7 @@ finally:
     first.wait()
     killed.set()
 
-table = subprocess.run(command, check=True, stdout=subprocess.PIPE, text=True, timeout=120).stdout
+table = program.table(words)
 
 # The second run asks for the rest of that tile, once more after the throttle, and then for the others.
 rest = ("/t2m/2020-01/1.f32", f"bytes={3 * BLOCK_SIZE}-{len(tile_of('2020-01', 1)) - 1}")
