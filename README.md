@@ -1,22 +1,30 @@
 # tilefetch
 
-Downloads climate grid tiles from a reanalysis archive, and prints each region's mean for each month,
-season or year, and if you like its anomaly from a baseline. Cells are weighted by the cosine of their
-latitude, and missing ones are skipped. It stays under the archive's request limit, obeys its retry
-delays, and after an interruption fetches only what's missing.
+tilefetch is for climate researchers who need regional averages from a reanalysis archive. You name a
+variable, a span of months and some regions. It downloads the tiles of the archive's grid that those need,
+and prints each region's mean for each month, season or year, and if you like its anomaly from a baseline.
+Cells are weighted by the cosine of their latitude, and missing ones are skipped.
+
+It stays under the archive's request limit, obeys its retry delays, and after an interruption fetches only
+what's missing. It reads just [one format of archive](#the-archive). The last section,
+[How sure it is](#how-sure-it-is), says what's proved and what's only tested.
 
 ## Running it
 
-Build it with `stet build`, which writes tmp/main. To try it, start the made-up archive, which stops
-by itself after ten minutes, and wait for it to print "ready":
+Run these commands in this folder. The first builds the program as tmp/main. The second starts a made-up
+archive to try it on, which stops by itself after ten minutes.
 
+    stet build
     python3 test/demo_archive.py 8000 &
+
+Once the archive has printed "ready", ask it for two months' mean temperatures in two regions:
 
     tmp/main --archive http://127.0.0.1:8000 --limit 30 --per 1m \
       --variable t2m --from 2020-01 --to 2020-02 \
       --region europe=35,70,-10,40 --region south-pole=-90,-85,0,360
 
-It prints its progress on standard error, and then the table as CSV:
+It prints its progress on standard error, and then the table as CSV. This archive has no data near the
+south pole, so that region has no mean.
 
     region,month,mean,cells
     europe,2020-01,274.10687,27495
@@ -159,70 +167,84 @@ The index has no size limit and is held in memory, so one that never ends would 
 
 ## How sure it is
 
-Proved, for any size of grid, limit or delay:
-- **Weights.** Every latitude has a weight above zero. That the weight is the cosine is only tested.
-- **Means.** A cell that's missing by the rule above changes nothing. Any other is counted once, with the
-  same weight in the sum and in the total. With no cells there's no mean, and its place in the table is empty.
-- **Cells.** The tiles have each cell of the index's grid once, in the index's order. A region's sum for a
-  month has exactly the cells that are in its box, from all of that month's tiles, each with the value that
-  the tile holds and its own latitude's weight.
-- **Seasons and years.** A period has each of its calendar months once, and a winter has the December
-  before its year. The periods that get rows are those that lie wholly within `--from` and `--to`. A row has
-  a mean if and only if each of its months has one for that region. It's their average by days, and `cells`
-  is their fewest. The periods' order and names, and naming the months left over, are only tested.
-- **Baselines.** A row's baseline is the plain average of its region's means for the same period, in just
-  those of the baseline's years that have one, and `years` counts them. There's none if and only if they're
-  fewer than four fifths. An anomaly is empty if either figure is missing, and 0 if they print the same.
-  That it's otherwise their difference is only tested.
-- **What's fetched.** A tile is fetched only if some row needs its month, for its mean or its baseline. It's
-  only tested that a tile is skipped if no region has a cell in it, and that the earliest absent month is
-  named before any tile is requested.
-- **Coordinates.** Once it's rounded to six places, a coordinate that's accepted is moved to a thousandth
-  that's within 0.00002, and otherwise isn't moved. That this undoes a 32-bit float's error is only tested,
-  for every thousandth from -180 to 360.
-- **What's on disk.** A cached block is used, or copied from another archive's tile, if and only if it has
-  this archive's SHA-256. Fetching a tile changes only the copy in its own archive's folder, or what that's
-  linked to. That each archive gets its own folder, that all the others are looked in, and where a link
-  leads, are only tested.
-- **Downloads.** A requested range lies within its tile and overlaps no verified block. Only blocks with
-  the right SHA-256 are written, each in its own place. A tile is only used once every block was found
-  on disk or written. A request for a tile is tried again as a failure only if the download got no further
-  or a block was wrong, and it's a success only if neither is so. Writing the Range header, that every new
-  byte is taken, counting the failures up to eight, and that a download gets to its end, are only tested.
-- **The limit.** A request is sent only when there's room for it in the period before. Every request is
-  counted, including each one that a redirect leads to, and the HTTP library is told not to retry or
-  redirect by itself. A request is saved in the history before it's sent, and stays there for the longest
-  period that any run has given. A run counts all those that it reads from there.
-- **Retry delays.** Once a delay has been read, from a reply or from the history, no request is sent until
-  it's over. A reply's delay is saved unless the disk fails. If no delay can be read, a whole period is given
-  to a reply that's known to be a 429, or that has a Retry-After and a status of 400 or above. Reading a
-  number or a date, finding a date that's joined to another delay, and waiting out a delay that couldn't be
-  saved, are only tested. Nothing is proved of a delay in headers that the HTTP library drops, as it does for
-  a redirect whose body seems to break off, and such a delay isn't obeyed.
-- **Redirects.** Whatever a Location says, the HTTP library is only ever told to call the scheme, host and
-  port of `--archive`. One attempt at a file follows no more redirects than are allowed. That a loop of them
-  then ends the run, rather than being tried again forever, is only tested. So are reading a Location, telling
-  whether it's the archive's, what messages leave out, that `--redirects` sets the number, and that the table
-  is the same as from the new address.
+What's *proved* holds for any size of grid, limit or delay. What's *only tested* has held in every case that
+was tried. **The program hasn't been run against a real archive.**
 
-For all of these, reading the options and the index's JSON, the order of the checksums, the files' names and
-writing the CSV are only tested.
+### What's proved
 
-The proofs about the limit and delays are each about one run, and take for granted that its monotonic
-clock never goes back. That the next run finds the same history and reads it back, that runs take turns,
-that `--limit` and `--per` reach the limiter, and that it doesn't wait too long, are only tested.
+- **Weights.** Every latitude has a weight above zero, even at the poles.
+- **Means.** A missing cell changes nothing. Any other is counted once, with the same weight in the sum and in
+  the total. A region with no data has no mean, and its place in the table is empty.
+- **Cells.** The tiles have each cell of the grid once, in the index's order. A region's mean for a month uses
+  exactly the cells in its box that aren't missing, each with its value for that month and its latitude's weight.
+- **Coordinates.** Once it's rounded to six places, a coordinate that's accepted is moved only if a thousandth
+  of a degree is within 0.00002, and then it's moved to that thousandth.
+- **Seasons and years.** A period has each of its calendar months once, and a winter has the December before
+  its year. The periods that get rows are those that lie wholly within `--from` and `--to`. A row has a mean
+  exactly when all of its months have one. That mean is their average by days, and `cells` is their fewest.
+- **Baselines.** A baseline is the plain average of the region's means for the same period, in those of its
+  years that have one, and `years` counts them. It's empty exactly when they're fewer than four fifths. An
+  anomaly is empty if the mean or the baseline is, and it's 0 if they print the same.
+- **What's fetched.** A tile is fetched only if some row needs its month, for its mean or its baseline.
+- **The cache.** A block on disk is used, or copied from another archive's tile, exactly when it has this
+  archive's checksum. Fetching a tile changes only this archive's own copy, or the file that it's linked to.
+- **Downloads.** The bytes that are asked for lie within the tile, and none is in a block that's been verified.
+  Only blocks with the right checksum are written, each in its own place, and a tile isn't used until it has
+  them all. A request for a tile is tried again as a failure only if it got no further or brought a wrong
+  block, and one that did either is never taken for a success.
+- **The limit.** A run sends a request only when the limit has room for it. It counts all of its own requests,
+  including those that redirects lead to, and all that it reads in HOST.json. The HTTP library is told not to
+  retry or redirect by itself. A request is saved before it's sent, and is kept for the longest `--per` that any
+  run has given.
+- **Retry delays.** Once a run has read a delay, in a reply or in HOST.json, it sends nothing until that's over.
+  A reply's delay is saved unless the disk fails. If no delay can be read, a run waits a whole `--per` after a
+  reply that's known to be a 429, or that has a Retry-After and a status of 400 or above.
+- **Redirects.** Whatever a redirect says, the HTTP library is only ever told to call the scheme, host and port
+  of `--archive`. One attempt at a file follows no more redirects than are allowed.
 
-The proofs about tiles take for granted that a file holds what was written to it, and that nobody else
-changes it during a run. The compiler checks that a tile isn't used after the cache's lock is released.
-That the lock keeps other runs out is only tested, and it doesn't stop a program that ignores it.
+### What's only tested
 
-Checked at run time: that the index has one checksum for each block, and that no request is counted
-while the limiter is full.
+- **Input and output.** The options and the index's JSON are read correctly, each checksum goes with its own
+  block, the files have the right names, and the table is written correctly as CSV. Everything that's proved
+  relies on these.
+- **Weights.** A cell's weight is the cosine of its latitude.
+- **Coordinates.** The rounding undoes a 32-bit float's error. That's tried for every thousandth from -180 to 360.
+- **Seasons and years.** The periods come in order and have the right names, and the months left over are named.
+- **Baselines.** Unless the mean and the baseline print the same, the anomaly is their difference.
+- **What's fetched.** A tile is skipped if no region has a cell in it. The earliest absent month is named before
+  any tile is requested.
+- **The cache.** Each archive gets its own folder, all the others are looked in, and links are treated as this
+  page says. The cache's lock keeps other runs out.
+- **Downloads.** A resumed tile equals a fresh one. A request names the bytes that were meant, every new byte
+  that arrives is taken, a download gets to its end, and a file is given up at its eighth failure.
+- **The limit.** The archive never sees too many requests in a window, over several runs too. That needs the next
+  run to find and read the same HOST.json, runs to take turns, and `--limit` and `--per` to be the limit that's
+  kept. A run doesn't wait much longer than it has to.
+- **Retry delays.** A delay is read correctly, as a number or a date, even a date that's joined to another
+  delay. It's obeyed by the next run too, and one that can't be saved is waited out.
+- **Redirects.** The table is the same as from the new address. A loop of redirects ends the run, rather than
+  being tried again forever. A Location is read correctly, and is rightly judged to be on the archive's server or
+  not. Messages leave out its query, user name and password, and `--redirects` sets the number that's allowed.
 
-Tested, against simulated archives and over a real socket: a resumed tile equals a fresh one, no
-window has too many requests, and retry delays are obeyed. The tests include short, broken and
-damaged answers, https, chains of redirects, kills, power cuts, failing disks, links and several archives in
-one cache, and runs at the same time, and compare the means, baselines and anomalies with a plain calculation.
-They go up to 10,000 requests a day, delays of years, a tile of 1,100 blocks, 127 years, and 2,592 regions,
-which are timed with tiles of many shapes. They run this page's examples too. It hasn't been run against a
-real archive.
+The tests run against simulated archives and over a real socket. They include short, broken and damaged
+answers, https, chains of redirects, kills, power cuts, failing disks, links and several archives in one
+cache, and runs at the same time. They compare the means, baselines and anomalies with a plain calculation,
+and they run this page's examples. They go up to 10,000 requests a day, delays of years, a tile of 1,100
+blocks, 127 years, and 2,592 regions, which are timed with tiles of many shapes.
+
+### What's checked in other ways
+
+- Each run checks that the index has one checksum for each block, and that it never counts a request for which
+  the limit has no room.
+- The compiler checks that a tile isn't used after the cache's lock is released.
+
+### What's taken for granted or not covered
+
+- The proofs about the limit and delays are each about one run. They take for granted that the clock which it
+  times its waits by never goes back.
+- Nothing is proved of a delay in headers that the HTTP library drops, as it does for a redirect whose body seems
+  to break off. Such a delay isn't obeyed.
+- The proofs about tiles take for granted that a file holds what was written to it, and that nobody else changes
+  it during a run. The cache's lock doesn't stop a program that ignores it.
+
+To check the proofs and run the tests, use `stet prove --thorough` and `stet test --thorough --scripts`.
