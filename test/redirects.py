@@ -37,7 +37,8 @@ def target_of(step, file):
 
 def run(path, *options):
     requests.clear()
-    ended = program.run(program.arguments(["globe=-90,90,0,360"], *options, archive=URL + path, last="2020-12"))
+    words = program.arguments(["globe=-90,90,0,360"], *options, archive=URL + path, last="2020-12")
+    ended = program.run(words)
     assert "hush" not in ended.stderr, ended.stderr
     return ended
 
